@@ -23,3 +23,40 @@ pub fn walking(
 pub fn heads(procession: Procession) -> Text {
   procession.stops.map(stop => clock.label(stop.head)).join(" ")
 }
+
+// A street of a generated route. `spare` is the minutes that it's given beyond what it needs.
+pub data Street { metres: Length, abreast: Width, spare: Spare, landmark: Corner, is_fixed: Bool }
+type Length = Int where 10 <= it <= 90
+type Width = Int where 1 <= it <= 4
+type Spare = Int where 0 <= it <= 8
+type Corner = alfalfa | campana | feria | salvador | trajano
+
+// A small generated procession that leaves near midnight.
+pub data Sketch {
+  participants: Crowd,
+  pace: Speed,
+  delay: Delay,
+  door: Width,
+  streets: List<Street>,
+}
+
+type Crowd = Int where 1 <= it <= 300
+type Speed = Int where 8 <= it <= 40
+type Delay = Int where 0 <= it <= 40
+
+pub fn Sketch.build(self, name: Name) -> Procession {
+  var head = 23 * 60 + 30 + @delay
+  var stops: List<Stop> = [Stop { landmark: name, head, metres: 0, abreast: @door }]
+  for street in @streets.first_items(6) {
+    head += street.metres.ceil_div(@pace) + street.spare
+    stops.push(Stop {
+      landmark: street.landmark.name,
+      head,
+      metres: street.metres,
+      abreast: street.abreast,
+      is_fixed: street.is_fixed,
+    })
+  }
+
+  walking(name, @participants, stops, @pace)
+}

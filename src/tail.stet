@@ -1,0 +1,122 @@
+// Works out when the last participant leaves each landmark.
+//
+// The cross keeps to its times, and everyone else follows as closely as two things allow: nobody
+// walks faster than the stated pace, and no street holds more rows than fit in it. So a narrow
+// street delays the tail both behind it, where people queue, and ahead of it.
+//
+// A crowd is measured by how long it would be in single file, in centimetres. A street takes in its
+// own length of that for each person who can walk abreast.
+import ./procession { Abreast, Pace, Procession, Stop, walking_time }
+
+// Returns a time for each stop, rounded up to the minute.
+pub fn clearing_times(procession: Procession) -> List<Int> {
+  spec stops = procession.stops
+  claim result.size == stops.size
+  claim every i in 0..stops.size { result[i] > stops[i].head }
+  claim every i in 0..stops.size { has_had_time_to_pass(procession, i, result[i]) }
+  claim every i in 0..stops.size { has_room_ahead(procession, i, result[i]) }
+
+  // The tail doesn't have to run to keep up.
+  claim every i in 1..stops.size {
+    stops[i].metres <= procession.brotherhood.pace * (result[i] - result[i - 1])
+  }
+
+  var tails = List<Int>()
+  for index, stop in procession.stops {
+    var tail = when_way_is_clear(procession, index)
+    if tails.last() is some(previous) {
+      tail = max(tail, previous + walking_time(stop.metres, procession.brotherhood.pace))
+    }
+
+    tails.push(tail)
+  }
+
+  tails
+}
+
+// By this time, everyone could have walked up to the stop, as many abreast as its street allows.
+spec fn has_had_time_to_pass(procession: Procession, index: Int, time: Int) -> Bool {
+  stop = procession.stops.get(index) else return false
+  who = procession.brotherhood
+  who.participants * who.spacing <= (time - stop.head) * (who.pace * 100 * stop.abreast)
+}
+
+// If the streets from this stop to a later one can't hold everyone, the cross is past that one.
+spec fn has_room_ahead(procession: Procession, index: Int, time: Int) -> Bool {
+  who = procession.brotherhood
+  every later in 0..procession.stops.size {
+    if index < later
+        and room_between(procession.stops, index, later) < who.participants * who.spacing {
+      procession.stops[later].head < time
+    }
+  }
+}
+
+spec fn room_between(stops: [Stop], from: Int, to: Int) -> Int {
+  if not (0 <= from < to < stops.size) { return 0 }
+  room_between(stops, from, to - 1) + stops[to].metres * 100 * stops[to].abreast
+}
+
+proof fn room_grows(stops: [Stop], from: Int, near: Int, far: Int) {
+  require 0 <= from <= near <= far < stops.size
+  claim room_between(stops, from, near) <= room_between(stops, from, far)
+
+  if near < far { room_grows(stops, from, near, far - 1) }
+}
+
+// Returns when the streets from this stop onward let the last participant past it.
+fn when_way_is_clear(procession: Procession, index: Size) -> Int {
+  require index < procession.stops.size
+  claim result > procession.stops[index].head
+  claim has_had_time_to_pass(procession, index, result)
+  claim has_room_ahead(procession, index, result)
+
+  stops = procession.stops
+  pace = procession.brotherhood.pace
+  var yet_to_pass = procession.brotherhood.participants * procession.brotherhood.spacing
+  var narrowest = stops[index].abreast
+  var clear = stops[index].head + filing_time(yet_to_pass, narrowest, pace)
+
+  // Follow the cross until the streets behind it hold everyone.
+  spec everyone = yet_to_pass
+  for next in index + 1..stops.size {
+    invariant 0 < yet_to_pass == everyone - room_between(stops, index, next - 1)
+    invariant every passed in 0..next { stops[passed].head <= stops[next - 1].head }
+
+    street = stops[next]
+    entered = stops[next - 1].head
+    narrowest = min(narrowest, street.abreast)
+    clear = max(clear, entered + filing_time(yet_to_pass, narrowest, pace))
+    if yet_to_pass <= room_in(street) {
+      prove every later in next..stops.size { room_between(stops, index, later) >= everyone } by {
+        room_grows(stops, index, next, later)
+      }
+
+      return max(clear, entered + filling_time(yet_to_pass, street, entered))
+    }
+
+    yet_to_pass -= room_in(street)
+  }
+
+  // Once the cross is home, the rest go in at the speed that it kept in the last street.
+  [.., before, home] = stops else return clear
+  max(
+    clear,
+    home.head + max(
+      filing_time(yet_to_pass, narrowest, pace),
+      filling_time(yet_to_pass, home, before.head),
+    ),
+  )
+}
+
+fn room_in(street: Stop) -> Int { street.metres * 100 * street.abreast }
+
+// The minutes that a crowd takes to get through a gap at full pace.
+fn filing_time(crowd: Int, abreast: Abreast, pace: Pace) -> Int {
+  crowd.ceil_div(pace * 100 * abreast)
+}
+
+// The minutes that a crowd takes to enter a street behind the cross, which set off at `entered`.
+fn filling_time(crowd: Int, street: Stop, entered: Int) -> Int {
+  (crowd * (street.head - entered)).ceil_div(room_in(street))
+}
