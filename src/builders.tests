@@ -1,6 +1,7 @@
 // Short ways for tests to make processions.
 import ./clock
 import ./procession { Abreast, Brotherhood, Metres, Name, Pace, Participants, Procession, Stop }
+import ./timetable { Timetable }
 
 pub fn stop(landmark: Name, head: Str, metres: Metres = 0, abreast: Abreast = 2) -> Stop {
   Stop { landmark, head: clock.from_label(head) else panic("{head} isn't a time"), metres, abreast }
@@ -59,4 +60,17 @@ pub fn Sketch.build(self, name: Name) -> Procession {
   }
 
   walking(name, @participants, stops, @pace)
+}
+
+pub fn timetable_of(processions: List<Procession>) -> Timetable {
+  var timetable = Timetable.new()
+  for index, procession in processions {
+    timetable.put(index, procession) catch taken { panic("{taken.message()}") }
+  }
+
+  timetable
+}
+
+pub fn sketched(sketches: [Sketch]) -> Timetable {
+  timetable_of(List.filled_by(min(sketches.size, 4), i => sketches[i].build("Brotherhood {i}")))
 }

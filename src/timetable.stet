@@ -1,0 +1,40 @@
+// All that the coordinator has entered for one day.
+import text_search
+import unicode
+import ./procession { Name, Procession }
+
+pub type Timetable { pub title: Name? = none, pub readonly processions: List<Procession> = [] }
+
+pub data NameTaken { name: Text }
+
+pub fn NameTaken.message(self) -> Text { "There's already a brotherhood called {@name}." }
+
+// Two names are the same if they differ only in case, accents or spacing. A conflict would be
+// missed if "Encarnacion" and "Encarnación" were different places.
+pub fn name_key(name: Str) -> Text { unicode.words(text_search.fold(name)).join(" ") }
+
+pub fn Timetable.new() -> Timetable { Timetable {} }
+
+// Replaces the procession at this index, or adds one if the index is just past the end.
+pub fn Timetable.put(edit self, index: Size, take procession: Procession) {
+  require index <= @processions.size
+
+  key = name_key(procession.brotherhood.name)
+  for i, other in @processions {
+    if i != index and name_key(other.brotherhood.name) == key {
+      fail NameTaken { name: other.brotherhood.name }
+    }
+  }
+
+  if index == @processions.size {
+    @processions.push(procession)
+  } else {
+    @processions[index] = procession
+  }
+}
+
+pub fn Timetable.remove(edit self, index: Size) {
+  require index < @processions.size
+
+  @processions.remove(index)
+}
