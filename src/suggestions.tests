@@ -1,0 +1,91 @@
+import ./builders { Sketch, fixed, heads, sketched, stop, timetable_of, walking }
+
+// Holds Alfalfa from 20:00 to 20:30, and can't be moved.
+fn la_paz() -> Procession {
+  walking("La Paz", 1200, [fixed(stop("Porvenir", "19:30")), stop("Alfalfa", "20:00", 600)])
+}
+
+// Reaches Alfalfa at 20:22, takes 5 minutes to pass, and has 18 to spare before the cathedral.
+fn la_cena(pace: procession.Pace = 50) -> Procession {
+  walking(
+    "La Cena",
+    200,
+    [
+      stop("Terceros", "19:52"),
+      stop("Alfalfa", "20:22", 600),
+      fixed(stop("Catedral", "20:52", 600)),
+    ],
+    pace,
+  )
+}
+
+// Returns who moves, by how much and the wait that's left, for the first conflict.
+fn offers(processions: List<Procession>) -> List<(Text, Int, Int)> {
+  schedule = Schedule.new(timetable_of(processions))
+  for_conflict(schedule, schedule.conflicts[0])
+    .map(offer => ("{offer.changed.brotherhood.name}", Int(offer.minutes), offer.wait_left))
+}
+
+test "the smallest change that clears the conflict is offered" {
+  schedule = Schedule.new(timetable_of([la_paz(), la_cena()]))
+  expect offers([la_paz(), la_cena()]) == [("La Cena", 8, 0)]
+  expect heads(for_conflict(schedule, schedule.conflicts[0])[0].changed) == "20:00 20:30 20:52"
+}
+
+test "either procession may be the one to move" {
+  free = walking("La Paz", 1200, [stop("Porvenir", "19:30"), stop("Alfalfa", "20:00", 600)])
+  expect offers([free, la_cena()]) == [("La Cena", 8, 0), ("La Paz", -8, 0)]
+}
+
+test "a slow procession is offered only what its pace allows" {
+  expect offers([la_paz(), la_cena(pace: 24)]) == [("La Cena", 5, 3)]
+  expect offers([la_paz(), la_cena(pace: 20)]) == []
+}
+
+test "a change stops short of a new conflict, or goes past it" {
+  // La Cena's tail leaves its church at 19:57, and another cross passes there at 20:00.
+  long = walking("El Amor", 2000, [fixed(stop("Terceros", "20:00"))])
+  expect offers([la_paz(), la_cena(), long]) == [("La Cena", 3, 5)]
+  short = walking("El Amor", 10, [fixed(stop("Terceros", "20:00"))])
+  expect offers([la_paz(), la_cena(), short]) == [("La Cena", 9, 0)]
+}
+
+test "nothing is offered once both are past a fixed time" {
+  other = walking("La Cena", 200, [
+    stop("Terceros", "19:00"),
+    fixed(stop("Catedral", "19:52", 600)),
+    stop("Alfalfa", "20:22", 600),
+  ])
+  expect offers([la_paz(), other]) == []
+}
+
+// Each wait, by the two stops that it's between.
+fn waits(schedule: Schedule) -> Map<List<(Size, Size)>, Int> {
+  Map.of(schedule.conflicts, conflict => (pair(conflict), conflict.wait()))
+}
+
+fn pair(conflict: Conflict) -> List<(Size, Size)> {
+  [conflict.holder, conflict.waiter].map(passage => (passage.procession, passage.stop)).sorted()
+}
+
+test "taking an offer shortens its wait as promised, and lengthens no other" (
+  a: Sketch,
+  b: Sketch,
+  c: Sketch,
+  choice: u8,
+) {
+  before = Schedule.new(sketched([a, b, c]))
+  if before.conflicts.is_empty() { return }
+
+  conflict = before.conflicts[choice % before.conflicts.size]
+  for offer in for_conflict(before, conflict) {
+    var timetable = before.timetable
+    timetable.put(offer.index, offer.changed)
+    after = waits(Schedule.new(timetable))
+    expect (after.get(pair(conflict)) else 0) == offer.wait_left
+    expect offer.wait_left < conflict.wait()
+    for stops, wait in after { expect wait <= (waits(before).get(stops) else 0) }
+    expect offer.changed.stops[0].head
+      == before.timetable.processions[offer.index].stops[0].head + offer.minutes
+  }
+}
