@@ -1,0 +1,35 @@
+import ./builders { Sketch, sketched }
+
+fn refusal(find: Str, replacement: Str) -> Text {
+  _ = decode(example_json.replace(find, replacement)) catch e { return e.reason }
+  "accepted"
+}
+
+test "a timetable reads back as it was saved" (title: Name?, sketches: List<Sketch>) {
+  var timetable = sketched(sketches)
+  timetable.title = title
+  expect decode(encode(timetable)) == timetable
+}
+
+expect decode(encode(example())) == example()
+
+test "a file that breaks a rule is refused, with the place and the reason" {
+  expect refusal("01:20+1", "01:20")
+    == "La Amargura: San Juan de la Palma has to come later than Santa Ángela, which is at 00:55+1."
+  expect refusal("16:50", "16:31")
+    == "La Cena: At 40 m/min, the cross can't reach San Pedro before 16:40."
+  expect refusal("16:50", "soon")
+    == "La Cena: the time at San Pedro has to be like 21:30 or 00:30+1."
+  expect refusal("El Amor", "la cena") == "There's already a brotherhood called La Cena."
+  expect refusal(`"abreast": 1`, `"abreast": 0`).contains("processions[2].stops[9].abreast")
+}
+
+test "a misspelled field is refused, since a fixed time would be lost with it" {
+  expect refusal(`"fixed"`, `"fixd"`).contains("processions[0].stops[4]")
+}
+
+test "a damaged file is read or refused, and never crashes" (position: u16, byte: u8) {
+  var damaged = copy example_json
+  damaged[position % damaged.size] = byte
+  _ = decode(damaged) catch _ { return }
+}
