@@ -1,0 +1,30 @@
+// Runs the view with no terminal.
+import extra/term_ui as ui
+import extra/tui { Frame }
+import ./app { App }
+import ./file_format
+import ./timetable { Timetable }
+import ./view
+
+pub const up = "\x1b[A"
+pub const down = "\x1b[B"
+pub const right = "\x1b[C"
+pub const left = "\x1b[D"
+
+pub data Driver { app: App, session: ui.Session }
+
+pub fn Driver.new(take timetable: Timetable, size: (Int, Int) = (80, 24)) -> Driver {
+  Driver { app: App.new(timetable), session: ui.Session.new(size) }
+}
+
+pub fn Driver.example() -> Driver { Driver.new(file_format.example()) }
+
+pub fn Driver.render(edit self) -> Frame {
+  @session.render((edit provider) => with ui.View = edit provider { view.show(edit @app) })
+}
+
+// Returns the screen after these keys, with each run of spaces made one.
+pub fn Driver.press(edit self, keys: Str) -> Text {
+  @session.send_keys(keys, uses_alt: false)
+  @render().text().lines().map(line => line.words().list().join(" ")).join("\n")
+}

@@ -1,0 +1,97 @@
+// One brotherhood's route, as a table of head and tail times.
+import unicode
+import extra/term_ui as ui
+import extra/tui { Run }
+import ./app { App }
+import ./conflicts { Passage }
+import ./itinerary { Column }
+import ./schedule { Schedule }
+import ./styles
+
+const columns = [
+  ui.TableColumn { title: Column.landmark.title, width: :weighted(4) },
+  ui.TableColumn { title: Column.metres.title, width: :fit, align: :right },
+  ui.TableColumn { title: Column.abreast.title, width: :fit, align: :right },
+  ui.TableColumn { title: Column.pace.title, width: :fit, align: :right },
+  ui.TableColumn { title: Column.head.title, width: :fixed(8) },
+  ui.TableColumn { title: Column.tail.title, width: :fit },
+  ui.TableColumn { title: "Crossing", width: :weighted(3) },
+]
+
+pub fn show(edit app: App) {
+  if app.processions().is_empty() {
+    ui.text("There are no brotherhoods yet.")
+    return ui.spacer()
+  }
+
+  brotherhood_strip(edit app)
+  ui.label(itinerary.summary(app.processions()[app.procession]), style: styles.muted)
+  ui.label("")
+
+  schedule = app.schedule
+  route = schedule.routes[app.procession]
+  app.stop = ui.table_list("route", columns, route.size, app.stop, (row, column) => {
+    cell(schedule, route[row], Column.all.get(column))
+  })
+
+  ui.separator()
+  if route.get(app.stop) is some(passage) { stop_details(schedule, passage) }
+}
+
+// The brotherhoods' names in a row, scrolled to keep the selected one in sight.
+pub fn brotherhood_strip(edit app: App) {
+  ui.with_size(height: :fixed(1), (width, _) => {
+    var runs = List<Run>(), first_column = 0
+    for index, procession in app.processions() {
+      style = if index == app.procession { styles.current } else { styles.plain }
+      name = procession.brotherhood.name
+      has_conflict = app.schedule.conflicts.any(
+        conflict => conflict.holder.procession == index or conflict.waiter.procession == index
+      )
+      runs.push(Run { text: if index == app.procession { "[{name}]" } else { " {name} " }, style })
+      runs.push(Run { text: if has_conflict { "! " } else { " " }, style: styles.bad })
+      if index == app.procession {
+        first_column = max(runs.sum(run => unicode.display_width(run.text)) + 1 - width, 0)
+      }
+    }
+
+    ui.styled_text(runs, wraps: false, first_column: first_column)
+  })
+
+  if ui.is_pressed(:left) { app.turn(-1) }
+  if ui.is_pressed(:right) { app.turn(1) }
+}
+
+// The last column isn't one of the itinerary's. It says who else uses the crossing.
+fn cell(schedule: Schedule, passage: Passage, column: Column?) {
+  conflicts = schedule.conflicts_at(passage)
+  style = if conflicts.is_empty() { styles.plain } else { styles.bad }
+  if column is some(known) {
+    align: ui.Align = if known.is_number { :right } else { :left }
+    return ui.label(itinerary.cell(schedule, passage, known), style: style, align: align)
+  }
+
+  if conflicts.max_by(conflict => conflict.wait()) is some(worst) {
+    ui.label(
+      "! {if worst.waiter == passage { "waits" } else { "blocks" }} {worst.wait()} min",
+      style: style,
+    )
+  } else {
+    passages = schedule.crossings[passage.crossing].passages
+    is_shared = passages.any(other => other.procession != passage.procession)
+    ui.label(if is_shared { "shared" } else { "" }, style: styles.muted)
+  }
+}
+
+fn stop_details(schedule: Schedule, passage: Passage) {
+  place = itinerary.cell(schedule, passage, :landmark)
+  is_fixed = schedule.timetable.processions[passage.procession].stops[passage.stop].is_fixed
+  fixed = if is_fixed { " Its time is fixed (*)." } else { "" }
+  ui.label("{place}: takes {passage.tail - passage.head} min to pass.{fixed}")
+
+  troubles = schedule.conflicts_at(passage).map(conflict => schedule.describe(conflict, passage))
+  ui.label(
+    if troubles.is_empty() { "" } else { "It {troubles.join(", and ")}." },
+    style: styles.bad,
+  )
+}
