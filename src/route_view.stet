@@ -4,6 +4,8 @@ import extra/term_ui as ui
 import extra/tui { Run }
 import ./app { App }
 import ./conflicts { Passage }
+import ./file_format
+import ./form { Form }
 import ./itinerary { Column }
 import ./schedule { Schedule }
 import ./styles
@@ -19,11 +21,27 @@ const columns = [
 ]
 
 pub fn show(edit app: App) {
-  if app.processions().is_empty() {
-    ui.text("There are no brotherhoods yet.")
-    return ui.spacer()
+  if app.processions().is_empty() { welcome(edit app) } else { route_table(edit app) }
+
+  timetable = app.schedule.timetable
+  if ui.is_pressed(:char('n'), help: "new brotherhood") {
+    app.form = Form.for_brotherhood(timetable, timetable.processions.size)
   }
 
+  if ui.is_pressed(:char('t')) { app.form = Form.for_day(timetable) }
+}
+
+fn welcome(edit app: App) {
+  ui.column(height: :fill, gap: 1, padding: (2, 1), () => {
+    ui.text("There are no brotherhoods yet.", style: styles.strong)
+    ui.text("Press n to enter the first, and then a for each landmark on its route.")
+    ui.text("Or press x to start from an example of Palm Sunday.")
+  })
+
+  if ui.is_pressed(:char('x'), help: "example") { app.change(file_format.example()) }
+}
+
+fn route_table(edit app: App) {
   brotherhood_strip(edit app)
   ui.label(itinerary.summary(app.processions()[app.procession]), style: styles.muted)
   ui.label("")
@@ -35,7 +53,21 @@ pub fn show(edit app: App) {
   })
 
   ui.separator()
-  if route.get(app.stop) is some(passage) { stop_details(schedule, passage) }
+  if ui.is_pressed(:char('a'), help: "add landmark") {
+    index = if route.is_empty() { 0 } else { app.stop + 1 }
+    app.form = Form.for_stop(schedule.timetable, app.procession, index, is_new: true)
+  }
+
+  if ui.is_pressed(:char('b')) {
+    app.form = Form.for_brotherhood(schedule.timetable, app.procession)
+  }
+
+  passage =
+    route.get(app.stop) else return ui.label("Press a to enter the church that it leaves from.")
+  stop_details(schedule, passage)
+  if ui.is_pressed(:enter, help: "edit") {
+    app.form = Form.for_stop(schedule.timetable, app.procession, app.stop, is_new: false)
+  }
 }
 
 // The brotherhoods' names in a row, scrolled to keep the selected one in sight.

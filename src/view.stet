@@ -1,6 +1,7 @@
 // The frame around every screen, and the keys that work on all of them.
 import extra/term_ui as ui
 import ./app { App }
+import ./form_view
 import ./route_view
 import ./styles
 
@@ -13,6 +14,8 @@ pub fn show(edit app: App) {
     if ui.is_pressed(:char('q'), help: "quit") { ui.quit() }
     ui.key_help()
   })
+
+  form_view.show(edit app)
 }
 
 fn heading(app: App) {

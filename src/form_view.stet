@@ -1,0 +1,55 @@
+// The dialog in which a form is filled in.
+import extra/term_ui as ui
+import ./app { App }
+import ./schedule { Schedule }
+import ./styles
+import ./timetable { name_key }
+
+pub fn show(edit app: App) {
+  edit form = app.form else return
+  var is_entered = false, is_canceled = false
+  heading = copy form.heading
+  ui.dialog("form", heading, width: :fixed(74), () => {
+    for edit entry in form.entries {
+      ui.row(() => {
+        ui.label(entry.field.label, width: :fixed(18))
+        if ui.text_input(entry.field.name, edit entry.text, placeholder: entry.field.wanted) {
+          is_entered = true
+        }
+      })
+    }
+
+    ui.label("")
+    if form.subject is :stop(_, _, _) {
+      ui.label(landmark_hint(app.schedule, form.text(:landmark)), style: styles.muted)
+    }
+
+    ui.text(form.complaint, style: styles.bad)
+    ui.label("Enter save, or go to what's missing   ↑↓ field   Esc cancel", style: styles.muted)
+    is_canceled = ui.is_pressed(:escape)
+  })
+
+  if is_canceled { app.form = none }
+  if is_entered and app.submit() is some(wrong) { ui.focus(wrong.name) }
+}
+
+// A misspelled landmark would hide its conflicts, so this shows what's already known.
+fn landmark_hint(schedule: Schedule, typed: Str) -> Text {
+  key = name_key(typed)
+  if key.is_empty() { return "" }
+
+  if schedule.crossings.first_where(crossing => name_key(crossing.name) == key) is some(same) {
+    var names = List<Str>()
+    for passage in same.passages { names.push_unique(schedule.name_of(passage)) }
+    return "On the route of {names.join(", ")}."
+  }
+
+  similar = schedule.crossings
+    .map(crossing => crossing.name)
+    .filter(name => name_key(name).contains(key) or key.contains(name_key(name)))
+  if similar.is_empty() {
+    "On no route yet."
+  } else {
+    "On no route yet. Did you mean {similar.join(" or ")}?"
+  }
+}

@@ -1,0 +1,70 @@
+import ./builders { heads }
+import ./driver { Driver, down, erase, escape }
+import ./file_format
+import ./timetable { Timetable }
+
+fn with_a_church(departure: Str) -> Driver {
+  var driver = Driver.new(Timetable.new())
+  _ = driver.press("nEl Silencio\r1200\r40\raSan Antonio\r{departure}\r2\r")
+  driver
+}
+
+test "a route is entered with Enter alone, and runs past midnight" {
+  var driver = with_a_church("23:40")
+  screen = driver.press("aCampana\r0010\r450\r2\r")
+  expect screen.contains("San Antonio 2 23:40 00:40+1")
+  expect screen.contains("Campana 450 2 15 00:10+1 01:10+1")
+}
+
+test "a departure in the small hours can be moved past six without changing its day" {
+  var driver = with_a_church("5:55")
+  _ = driver.press("\r{down}{erase}6:05\r")
+  expect heads(driver.app.processions()[0]) == "06:05+1"
+}
+
+test "a refused entry says why, and the cursor goes to it" {
+  (typed, field, complaint) = each(
+    ("Campana\t23:30\t450\t2\r", "head", "Campana has to come later than San Antonio"),
+    ("Campana\t23:45\t450\t2\r", "head", "the cross can't reach Campana before 23:52"),
+    ("Campana\t25:00\t450\t2\r", "head", "enter a time such as 21:30"),
+    ("Campana\t23:59\t0\t2\r", "metres", "at least a metre"),
+    ("Campana\t23:59\t99999999999999999999\t2\r", "metres", "enter whole metres"),
+    ("Campana\t23:59\t450\t0\r", "abreast", "from 1 to 100"),
+    ("  \t23:59\t450\t2\r", "landmark", "enter the landmark's name"),
+  )
+
+  var driver = with_a_church("23:40")
+  expect driver.press("a" + typed).contains(complaint)
+  expect driver.session.focused_name() == field
+  expect heads(driver.app.processions()[0]) == "23:40"
+}
+
+test "saving a form as it opened changes nothing, and nor does canceling" {
+  var driver = Driver.example()
+  _ = driver.press(down.repeat(each(0..10)) + "\r\rb\rt\r\rqqq" + escape)
+  expect driver.app.form is none and not driver.session.has_quit()
+  expect driver.app.schedule.timetable == file_format.example()
+}
+
+test "a brotherhood can't be given a pace that its route exceeds, or another's name" {
+  var driver = Driver.example()
+  expect driver.press("b\t\t{erase}10\r").contains("At 10 m/min, the cross can't reach San Pedro")
+  expect driver.press("{escape}b{erase}el amor\r").contains("already a brotherhood called El Amor")
+}
+
+test "more participants make a conflict appear at once" {
+  var driver = Driver.example()
+  expect driver.press("b\t{erase}2000\r").contains("[La Cena]!")
+}
+
+test "the form says whether other routes have this landmark" {
+  var driver = Driver.example()
+  expect driver.press("aalfal").contains("Did you mean Alfalfa?")
+  expect driver.press("fa").contains("On the route of La Cena, San Roque.")
+}
+
+test "an empty timetable can be named, or filled with the example" {
+  var driver = Driver.new(Timetable.new())
+  expect driver.press("tMadrugá\r").starts_with("Madrugá")
+  expect driver.press("x").contains("[La Cena]")
+}
