@@ -1,8 +1,13 @@
 // The state of the interface, and what the coordinator can do to it.
 import ./form { Field, Form }
-import ./procession { Procession }
+import ./procession { Problem, Procession, Stop }
 import ./schedule { Schedule }
 import ./timetable { Timetable }
+
+pub type Notice = done(Text) | refused(Text)
+
+// Undo and redo go to where the change was made, so that their effect can be seen.
+pub data Version { timetable: Timetable, procession: Size, stop: Size }
 
 // The state is copied for every key, so its large parts are shared.
 pub data App {
@@ -11,6 +16,11 @@ pub data App {
   procession: Size = 0,
   stop: Size = 0,
   form: Form? = none,
+  is_confirming_removal: Bool = false,
+  // Shown until the next key.
+  notice: Notice? = none,
+  undo_stack: List<Frozen<Version>> = [],
+  redo_stack: List<Frozen<Version>> = [],
 }
 
 pub fn App.new(take timetable: Timetable) -> App {
@@ -28,8 +38,36 @@ pub fn App.turn(edit self, step: i8) {
 
 // Every change to the timetable comes through here.
 pub fn App.change(edit self, take timetable: Timetable) {
-  @schedule = Frozen.of(Schedule.new(timetable))
+  if timetable == @schedule.timetable { return }
+  @undo_stack.push(@version(@procession, @stop))
+  @redo_stack.clear()
+  @restore(Version { timetable, procession: @procession, stop: @stop })
 }
+
+pub fn App.undo(edit self) {
+  earlier = @undo_stack.pop() else return @refuse("There's nothing to undo.")
+  @redo_stack.push(@version(earlier.procession, earlier.stop))
+  @restore(earlier.value)
+  @notice = :done("Undone. Press r to redo.")
+}
+
+pub fn App.redo(edit self) {
+  later = @redo_stack.pop() else return @refuse("There's nothing to redo.")
+  @undo_stack.push(@version(later.procession, later.stop))
+  @restore(later.value)
+}
+
+fn App.version(self, procession: Size, stop: Size) -> Frozen<Version> {
+  Frozen.of(Version { timetable: @schedule.timetable, procession, stop })
+}
+
+fn App.restore(edit self, version: Version) {
+  @schedule = Frozen.of(Schedule.new(version.timetable))
+  @procession = min(version.procession, max(@processions().size - 1, 0))
+  @stop = version.stop
+}
+
+pub fn App.refuse(edit self, reason: Str) { @notice = :refused(reason) }
 
 // Applies the open form. If it's refused, it stays open and this returns the field to correct.
 pub fn App.submit(edit self) -> Field? {
@@ -39,13 +77,52 @@ pub fn App.submit(edit self) -> Field? {
     return refusal.field
   }
 
-  match form.subject {
+  subject = form.subject
+  @form = none
+  @change(changed)
+  match subject {
     :day => {}
     :brotherhood(index) => (@procession, @stop) = (index, 0)
     :stop(_, index, _) => @stop = index
   }
 
-  @form = none
-  @change(changed)
   none
+}
+
+pub fn App.toggle_fixed(edit self) {
+  index = @stop
+  @reroute(before => {
+    stop = before.stops[index]
+    before.with_stop_replaced(index, Stop { ..stop, is_fixed: not stop.is_fixed })
+  })
+}
+
+pub fn App.move_times(edit self, minutes: i8) {
+  index = @stop
+  if @processions()[@procession].stops[index].is_fixed {
+    return @refuse("That time is fixed. Press f to free it.")
+  }
+
+  @reroute(before => before.with_times_moved(index, minutes))
+}
+
+pub fn App.remove_stop(edit self) {
+  index = @stop
+  @notice = :done("Removed {@processions()[@procession].stops[index].landmark}. Press u to undo.")
+  @reroute(before => before.with_stop_removed(index))
+}
+
+pub fn App.remove_procession(edit self) {
+  var timetable = @schedule.timetable
+  timetable.remove(@procession)
+  @is_confirming_removal = false
+  @change(timetable)
+}
+
+// Changes the selected procession's route, or says why it can't be changed.
+fn App.reroute(edit self, change: fn(Procession) -> Procession fails Problem) {
+  changed = change(@processions()[@procession]) catch problem { return @refuse(problem.message()) }
+  var timetable = @schedule.timetable
+  timetable.put(@procession, changed) catch _ { panic("a new route keeps the brotherhood's name") }
+  @change(timetable)
 }

@@ -20,15 +20,24 @@ const columns = [
   ui.TableColumn { title: "Crossing", width: :weighted(3) },
 ]
 
+pub fn keys(app: App) -> List<Text> {
+  if app.processions().is_empty() { return ["n new brotherhood", "x example", "t title"] }
+  [
+    "←→ brotherhood", "n new", "b details", "D remove", "t title", "a add landmark", "Enter edit",
+    "f fix time", "+/- move times", "d delete",
+  ]
+}
+
 pub fn show(edit app: App) {
   if app.processions().is_empty() { welcome(edit app) } else { route_table(edit app) }
 
   timetable = app.schedule.timetable
-  if ui.is_pressed(:char('n'), help: "new brotherhood") {
+  if ui.is_pressed(:char('n')) {
     app.form = Form.for_brotherhood(timetable, timetable.processions.size)
   }
 
   if ui.is_pressed(:char('t')) { app.form = Form.for_day(timetable) }
+  if app.is_confirming_removal { removal_dialog(edit app) }
 }
 
 fn welcome(edit app: App) {
@@ -38,7 +47,7 @@ fn welcome(edit app: App) {
     ui.text("Or press x to start from an example of Palm Sunday.")
   })
 
-  if ui.is_pressed(:char('x'), help: "example") { app.change(file_format.example()) }
+  if ui.is_pressed(:char('x')) { app.change(file_format.example()) }
 }
 
 fn route_table(edit app: App) {
@@ -53,7 +62,7 @@ fn route_table(edit app: App) {
   })
 
   ui.separator()
-  if ui.is_pressed(:char('a'), help: "add landmark") {
+  if ui.is_pressed(:char('a')) {
     index = if route.is_empty() { 0 } else { app.stop + 1 }
     app.form = Form.for_stop(schedule.timetable, app.procession, index, is_new: true)
   }
@@ -62,12 +71,29 @@ fn route_table(edit app: App) {
     app.form = Form.for_brotherhood(schedule.timetable, app.procession)
   }
 
+  if ui.is_pressed(:char('D')) { app.is_confirming_removal = true }
+
   passage =
     route.get(app.stop) else return ui.label("Press a to enter the church that it leaves from.")
   stop_details(schedule, passage)
-  if ui.is_pressed(:enter, help: "edit") {
+  if ui.is_pressed(:enter) {
     app.form = Form.for_stop(schedule.timetable, app.procession, app.stop, is_new: false)
   }
+
+  if ui.is_pressed(:char('f')) { app.toggle_fixed() }
+  if ui.is_pressed(:char('+')) { app.move_times(1) }
+  if ui.is_pressed(:char('-')) { app.move_times(-1) }
+  if ui.is_pressed(:char('d')) { app.remove_stop() }
+}
+
+fn removal_dialog(edit app: App) {
+  question = "Remove {app.processions()[app.procession].brotherhood.name} and its whole route?"
+  ui.dialog("remove", "Remove a brotherhood", gap: 1, () => {
+    ui.text(question)
+    ui.label("y remove   Esc keep", style: styles.muted)
+    if ui.is_pressed(:char('y')) { app.remove_procession() }
+    if ui.is_pressed(:escape) or ui.is_pressed(:char('n')) { app.is_confirming_removal = false }
+  })
 }
 
 // The brotherhoods' names in a row, scrolled to keep the selected one in sight.

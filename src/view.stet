@@ -1,5 +1,6 @@
 // The frame around every screen, and the keys that work on all of them.
 import extra/term_ui as ui
+import extra/tui { Run }
 import ./app { App }
 import ./form_view
 import ./route_view
@@ -7,13 +8,22 @@ import ./styles
 
 // This runs again after every key or timer, so change the state only inside a handler.
 pub fn show(edit app: App) {
+  ui.intercept_keys(_ => {
+    app.notice = none
+    false
+  })
+
   ui.column(height: :fill, padding: (1, 0), () => {
     heading(app)
     ui.separator()
     route_view.show(edit app)
-    if ui.is_pressed(:char('q'), help: "quit") { ui.quit() }
-    ui.key_help()
+    notice_line(app)
+    key_line(route_view.keys(app) + ["u undo", "r redo", "q quit"])
   })
+
+  if ui.is_pressed(:char('u')) { app.undo() }
+  if ui.is_pressed(:char('r')) { app.redo() }
+  if ui.is_pressed(:char('q')) { ui.quit() }
 
   form_view.show(edit app)
 }
@@ -32,4 +42,24 @@ fn heading(app: App) {
       ui.label(count.with_noun("conflict", "conflicts"), style: styles.bad)
     }
   })
+}
+
+fn notice_line(app: App) {
+  match app.notice {
+    some(:done(message)) => ui.text(message, style: styles.good)
+    some(:refused(message)) => ui.text(message, style: styles.bad)
+    none => ui.label("")
+  }
+}
+
+// Each entry is a key, a space and what it does. No-break spaces keep an entry on one row.
+fn key_line(entries: [Text]) {
+  var runs = List<Run>()
+  for entry in entries {
+    (key, some(action)) = entry.cut(' ') else panic("{entry} doesn't say what it does")
+    runs.push(Run { text: "{key}\u{a0}", style: styles.strong })
+    runs.push(Run { text: "{action.replace(" ", "\u{a0}")}  ", style: styles.muted })
+  }
+
+  ui.styled_text(runs)
 }

@@ -1,4 +1,5 @@
-import ./driver { Driver, down, left, right }
+import ./builders { heads }
+import ./driver { Driver, down, escape, left, right }
 import ./file_format
 import ./timetable { Timetable }
 
@@ -20,4 +21,58 @@ test "the selected brotherhood stays in sight on a narrow screen" {
 test "an empty timetable says so" {
   var driver = Driver.new(Timetable.new())
   expect driver.press(right + down).contains("There are no brotherhoods yet.")
+}
+
+test "+ and - move times up to the next fixed one, as far as the pace allows" {
+  var driver = Driver.example()
+  _ = driver.press(down + "+++-")
+  expect heads(driver.app.processions()[0]).starts_with("16:30 16:52 17:07 17:27 17:45 18:30")
+  expect driver.press("+".repeat(10)).contains("the cross can't reach Campana before 17:46")
+  expect not driver.press(down).contains("can't reach")
+}
+
+test "a fixed time has to be freed before it moves" {
+  var driver = Driver.example()
+  expect driver.press(down.repeat(4) + "+").contains("That time is fixed.")
+  expect driver.press("f+f").contains("Campana 350 3 17 17:46*")
+}
+
+test "a landmark that's deleted by mistake comes back" {
+  var driver = Driver.example()
+  screen = driver.press(down.repeat(3) + "d")
+  expect screen.contains("Removed Orfila") and screen.contains("Campana 700 2")
+  expect driver.press(right + "u").contains("Orfila: takes")
+  expect driver.app.schedule.timetable == file_format.example()
+  expect driver.press(right + "r").contains("Campana 700 2")
+}
+
+test "a brotherhood is removed only after y" {
+  var driver = Driver.example()
+  expect driver.press(left + "D" + escape).contains("[El Amor]")
+  expect not driver.press("Dy").contains("El Amor")
+  expect driver.press("Dy".repeat(5)).contains("There are no brotherhoods yet.")
+}
+
+test "whatever keys are pressed, undo leads back to the start and redo to the end" (
+  choices: List<u8>,
+) {
+  var driver = Driver.example()
+  _ = driver.render()
+  for choice in choices.first_items(40) {
+    events = driver.session.active_events().filter(event => event is not :key(:char('q'), _))
+    driver.session.send_event(events[choice % events.size])
+    _ = driver.render()
+  }
+
+  last = driver.app.schedule.timetable
+  steps = driver.app.undo_stack.size
+  _ = driver.press(escape + "u".repeat(steps))
+  expect driver.app.schedule.timetable == file_format.example()
+  _ = driver.press("r".repeat(steps))
+  expect driver.app.schedule.timetable == last
+}
+
+test "a screen of any size can be drawn" (columns: u8, rows: u8) {
+  var driver = Driver.new(file_format.example(), (Int(columns), Int(rows % 64)))
+  expect driver.press(each("", "a", "D")).lines().size <= rows % 64 + 1
 }
