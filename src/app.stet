@@ -19,6 +19,8 @@ pub data App {
   is_confirming_removal: Bool = false,
   // Shown until the next key.
   notice: Notice? = none,
+  // Shown until a save succeeds.
+  save_failure: Text? = none,
   undo_stack: List<Frozen<Version>> = [],
   redo_stack: List<Frozen<Version>> = [],
 }

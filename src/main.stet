@@ -7,13 +7,12 @@ import screen_io { ScreenIo }
 import system
 import terminal
 import extra/term_ui as ui
-import ./app { App }
+import ./desk { Desk }
 import ./file_format
 import ./itinerary
 import ./schedule { Schedule }
 import ./storage
 import ./timetable { Timetable }
-import ./view
 
 // Plans the processions of one day, which are kept in FILE.
 data Options {
@@ -48,12 +47,12 @@ fn print_itineraries(path: Path) {
 }
 
 fn run_on_screen(path: Path) -> ui.Ending {
-  var app = App.new(load(path) else Timetable.new())
+  var desk = Desk.new(load(path) else Timetable.new())
   (ending, received) = terminal.full_screen(time_to_stop, screen => with ScreenIo = screen.io() {
     // With no Alt keys, an Esc that closes a dialog can't swallow the key after it.
     options = ui.Options { uses_alt: false, uses_mouse: false }
-    ui.run(edit app, options, (edit draft, edit provider) => with ui.View = edit provider {
-      view.show(edit draft)
+    ui.run(edit desk, options, (edit draft, edit provider) => with ui.View = edit provider {
+      draft.show(path)
     })
   }) catch e {
     fail Failure { message: "can't use the terminal: {e}" }
@@ -61,6 +60,13 @@ fn run_on_screen(path: Path) -> ui.Ending {
 
   // If a signal stopped the program, it exits by that signal once main has returned.
   if received is some(signal) { Signals.exit_with_signal(signal) }
+
+  desk.save(path)
+  if desk.app.save_failure is not none {
+    Console.print(file_format.encode(desk.app.schedule.timetable))
+    fail Failure { message: "the timetable couldn't be saved, so it's printed above" }
+  }
+
   ending
 }
 

@@ -1,7 +1,8 @@
 // These tests run the real main on a simulated machine.
 import extra/tui
 import server/scenarios {
-  CommandResult, HostProcess, becomes_true, read_file, run_command, start_command,
+  CommandResult, HostProcess, becomes_true, main_host, read_file, write_file, run_command,
+  start_command,
 }
 
 const example_json: [u8] = embed "../examples/palm-sunday.json"
@@ -64,5 +65,87 @@ test "a file that isn't a timetable is left alone" with scenarios {
     result = run_command("notes.txt")
     expect result.exit_code == 1 and result.stderr.contains("isn't a valid timetable")
     expect read_file("notes.txt") == "candles"
+  })
+}
+
+fn saved_title(path: Str) -> Text? { file_format.decode(try read_file(path)).title }
+
+fn retitle(app: HostProcess, title: Str) { press(app, "t\x15{title}\r", title) }
+
+test "a change is saved by itself, so a kill doesn't lose it" with scenarios {
+  path = each("day.json", "new.json")
+  with_example(() => {
+    app = open(path)
+    retitle(app, "Holy Monday")
+    expect becomes_true(1s, () => saved_title(path) == "Holy Monday")
+    app.signal(:kill)
+    expect screen(open(path)).contains("Holy Monday")
+  })
+}
+
+test "a change in the last moment is saved, however the program is stopped" with scenarios {
+  stop = each("q", "\x03", "hangup", "term")
+  with_example(() => {
+    app = open("day.json")
+    retitle(app, "Holy Monday")
+    match stop {
+      "hangup" => app.signal(:hup)
+      "term" => app.signal(:term)
+      else => app.type_text(stop)
+    }
+
+    expect app.wait_for_exit(10s) is not none and saved_title("day.json") == "Holy Monday"
+  })
+}
+
+test "looking at a file doesn't rewrite it" with scenarios {
+  with_example(() => {
+    app = open("day.json")
+    app.type_text("\x1b[Cq")
+    expect app.wait_for_exit(5s) == 0 and read_file("day.json") == example_json.utf8()
+  })
+}
+
+test "on a full disk it warns, and saves once there's room" with scenarios {
+  with_example(() => {
+    app = open("day.json")
+    main_host().edit_disk(disk => disk.free_bytes = 0)
+    retitle(app, "Holy Monday")
+    press(app, "", "NOT SAVED")
+    expect read_file("day.json") == example_json.utf8()
+
+    main_host().edit_disk(disk => disk.free_bytes = 1 << 30)
+    expect becomes_true(1s, () => not screen(app).contains("NOT SAVED"))
+    expect saved_title("day.json") == "Holy Monday"
+  })
+}
+
+test "work that can't be saved is printed at the end" with scenarios {
+  with_example(() => {
+    app = open("day.json")
+    write_file("day.json", "half edited")
+    retitle(app, "Holy Monday")
+    app.type_text("q")
+    expect app.wait_for_exit(5s) == 1 and read_file("day.json") == "half edited"
+    expect app.terminal_output().contains(`"title": "Holy Monday"`)
+  })
+}
+
+test "of two copies that save at once, one is told, and can choose either version" with scenarios {
+  with_example(() => {
+    copies = [(open("day.json"), "Monday"), (open("day.json"), "Tuesday")]
+    for (app, title) in copies { app.type_text("t\x15{title}\r") }
+    expect becomes_true(5s, () => copies.any(((app, _)) => screen(app).contains("NOT SAVED")))
+
+    (first, second) = if screen(copies[0].0).contains("NOT SAVED") {
+      (copies[1], copies[0])
+    } else {
+      (copies[0], copies[1])
+    }
+
+    expect saved_title("day.json") == first.1 and not screen(first.0).contains("NOT SAVED")
+    press(second.0, "L", first.1)
+    press(second.0, "u", second.1)
+    expect becomes_true(1s, () => saved_title("day.json") == second.1)
   })
 }

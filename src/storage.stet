@@ -1,9 +1,41 @@
-// Keeps a timetable in a file.
+// Keeps a timetable in a file, without overwriting what someone else has put there.
 import io
 import ./file_format
 import ./timetable { Timetable }
 
+// The screen stands still while a save waits for another program's.
+const longest_wait = 2s
+
+// What this program knows about the file. A save that fails may still have reached the disk, so the
+// file could hold any of these versions without anyone else having touched it.
+pub type Storage { may_hold: List<Frozen<Timetable>> }
+
+pub data ChangedElsewhere {}
+
 // Returns none if there's no such file yet.
 pub fn load(path: Path) -> Timetable? {
   file_format.decode(io.read(path) catch io.Error { reason: :missing, .. } { return none })
+}
+
+pub fn Storage.new(loaded: Timetable) -> Storage { Storage { may_hold: [Frozen.of(loaded)] } }
+
+pub fn Storage.holds(self, timetable: Timetable) -> Bool {
+  @may_hold.all(version => version.value == timetable)
+}
+
+pub fn Storage.save(edit self, path: Path, timetable: Timetable) {
+  if not @knows(timetable) { @may_hold.push(Frozen.of(timetable)) }
+  io.update(path, wait: longest_wait, contents => {
+    if contents is some(bytes) and not @knows(file_format.decode(bytes)) {
+      fail ChangedElsewhere {}
+    }
+
+    file_format.encode(timetable).into_bytes()
+  })
+
+  self = Storage.new(timetable)
+}
+
+fn Storage.knows(self, timetable: Timetable) -> Bool {
+  @may_hold.any(version => version.value == timetable)
 }

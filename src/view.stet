@@ -45,6 +45,7 @@ fn heading(app: App) {
 }
 
 fn notice_line(app: App) {
+  if app.save_failure is some(reason) { ui.text("NOT SAVED: {reason}", style: styles.bad) }
   match app.notice {
     some(:done(message)) => ui.text(message, style: styles.good)
     some(:refused(message)) => ui.text(message, style: styles.bad)
