@@ -1,8 +1,15 @@
 // The state of the interface, and what the coordinator can do to it.
+import ./conflicts { Passage }
 import ./form { Field, Form }
 import ./procession { Problem, Procession, Stop }
 import ./schedule { Schedule }
+import ./suggestions { Suggestion }
 import ./timetable { Timetable }
+
+pub table Screen | key: Char | title: Str {
+  routes         | '1'       | "Routes"
+  conflicts      | '2'       | "Conflicts"
+}
 
 pub type Notice = done(Text) | refused(Text)
 
@@ -12,9 +19,14 @@ pub data Version { timetable: Timetable, procession: Size, stop: Size }
 // The state is copied for every key, so its large parts are shared.
 pub data App {
   schedule: Frozen<Schedule>,
+  screen: Screen = :routes,
   // What's selected in each list, or 0 if the list is empty.
   procession: Size = 0,
   stop: Size = 0,
+  conflict: Size = 0,
+  offer: Size = 0,
+  // At most one of these three dialogs is open, and the timetable stays as it is meanwhile.
+  offers: List<Suggestion>? = none,
   form: Form? = none,
   is_confirming_removal: Bool = false,
   // Shown until the next key.
@@ -119,6 +131,21 @@ pub fn App.remove_procession(edit self) {
   timetable.remove(@procession)
   @is_confirming_removal = false
   @change(timetable)
+}
+
+pub fn App.go_to(edit self, passage: Passage) {
+  (@screen, @procession, @stop) = (:routes, passage.procession, passage.stop)
+}
+
+pub fn App.ask_for_offers(edit self) {
+  @offers = suggestions.for_conflict(@schedule, @schedule.conflicts[@conflict])
+  @offer = 0
+}
+
+pub fn App.accept(edit self, offer: Suggestion) {
+  (@offers, @procession, @stop) = (none, offer.index, 0)
+  @reroute(_ => offer.changed)
+  @notice = :done("{offer.summary()}. Press u to undo.")
 }
 
 // Changes the selected procession's route, or says why it can't be changed.

@@ -11,6 +11,11 @@ pub data Suggestion {
   wait_left: Int,
 }
 
+pub fn Suggestion.summary(self) -> Text {
+  direction: Direction = if @minutes < 0 { :earlier } else { :later }
+  "{@changed.brotherhood.name} leaves {@minutes.abs()} min {direction.name}"
+}
+
 type Direction = earlier | later
 
 spec fn Suggestion.is_safe(self, processions: [Procession]) -> Bool {

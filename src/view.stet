@@ -1,7 +1,8 @@
 // The frame around every screen, and the keys that work on all of them.
 import extra/term_ui as ui
 import extra/tui { Run }
-import ./app { App }
+import ./app { App, Screen }
+import ./conflicts_view
 import ./form_view
 import ./route_view
 import ./styles
@@ -15,11 +16,25 @@ pub fn show(edit app: App) {
 
   ui.column(height: :fill, padding: (1, 0), () => {
     heading(app)
-    ui.separator()
-    route_view.show(edit app)
+    screen_tabs(app.screen)
+    keys = match app.screen {
+      :routes => {
+        route_view.show(edit app)
+        route_view.keys(app)
+      }
+      :conflicts => {
+        conflicts_view.show(edit app)
+        conflicts_view.keys
+      }
+    }
+
     notice_line(app)
-    key_line(route_view.keys(app) + ["u undo", "r redo", "q quit"])
+    key_line(keys + ["u undo", "r redo", "q quit"])
   })
+
+  for screen in Screen.all {
+    if ui.is_pressed(:char(screen.key)) { app.screen = screen }
+  }
 
   if ui.is_pressed(:char('u')) { app.undo() }
   if ui.is_pressed(:char('r')) { app.redo() }
@@ -41,6 +56,26 @@ fn heading(app: App) {
     } else {
       ui.label(count.with_noun("conflict", "conflicts"), style: styles.bad)
     }
+  })
+}
+
+fn screen_tabs(current: Screen) {
+  ui.with_size(height: :fixed(1), (width, _) => {
+    var runs = List<Run>()
+    for screen in Screen.all {
+      title = "{screen.key} {screen.title}"
+      runs.push(Run { text: "─", style: styles.muted })
+      runs.push(
+        if screen == current {
+          Run { text: "[{title}]", style: styles.current }
+        } else {
+          Run { text: " {title} " }
+        }
+      )
+    }
+
+    runs.push(Run { text: "─".repeat(max(width - tui.row_width(runs), 0)), style: styles.muted })
+    ui.styled_text(runs, wraps: false)
   })
 }
 

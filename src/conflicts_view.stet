@@ -1,0 +1,132 @@
+// The day's conflicts, and the departure changes that are offered for each.
+import extra/term_ui as ui
+import ./app { App }
+import ./clock
+import ./conflicts { Conflict }
+import ./departure
+import ./schedule { Schedule }
+import ./styles
+import ./suggestions { Suggestion }
+import ./timeline
+
+const columns = [
+  ui.TableColumn { title: "Time", width: :fixed(7) },
+  ui.TableColumn { title: "Crossing" },
+  ui.TableColumn { title: "Kept waiting" },
+  ui.TableColumn { title: "By" },
+  ui.TableColumn { title: "Wait", width: :fit },
+]
+
+pub const keys: List<Text> = [
+  "↑↓ conflict",
+  "Enter suggest changes",
+  "w waiting route",
+  "b blocking route",
+]
+
+pub fn show(edit app: App) {
+  schedule = app.schedule
+  if schedule.conflicts.is_empty() {
+    ui.text("No procession keeps another waiting.", style: styles.good)
+    return ui.spacer()
+  }
+
+  app.conflict = ui.table_list(
+    "conflicts",
+    columns,
+    schedule.conflicts.size,
+    app.conflict,
+    (row, column) => { ui.label(cell(schedule, schedule.conflicts[row], column)) },
+  )
+
+  conflict = schedule.conflicts[app.conflict]
+  ui.separator()
+  ui.row(() => {
+    ui.label(cell(schedule, conflict, 1), style: styles.strong, width: :fill)
+    ui.label(timeline.legend, style: styles.muted)
+  })
+
+  ui.with_size(
+    height: :fixed(2),
+    (width, _) => timeline.show(schedule, [conflict.holder, conflict.waiter], width),
+  )
+
+  if ui.is_pressed(:enter) { app.ask_for_offers() }
+  if ui.is_pressed(:char('w')) { app.go_to(conflict.waiter) }
+  if ui.is_pressed(:char('b')) { app.go_to(conflict.holder) }
+  offers_dialog(edit app, conflict)
+}
+
+fn cell(schedule: Schedule, conflict: Conflict, column: Size) -> Text {
+  match column {
+    0 => clock.label(conflict.waiter.head)
+    1 => schedule.crossings[conflict.waiter.crossing].name
+    2 => schedule.name_of(conflict.waiter)
+    3 => schedule.name_of(conflict.holder)
+    else => "{conflict.wait()} min"
+  }
+}
+
+fn offers_dialog(edit app: App, conflict: Conflict) {
+  offers = app.offers else return
+  schedule = app.schedule
+  ui.dialog(
+    "offers",
+    "Changes for {cell(schedule, conflict, 1)}",
+    width: :fixed(72),
+    gap: 1,
+    () => {
+      if offers.is_empty() {
+        ui.text(why_nothing(schedule, conflict))
+        ui.label("Esc close", style: styles.muted)
+      } else {
+        app.offer = ui.list(
+          "offers",
+          offers.size,
+          app.offer,
+          height: :fixed(offers.size),
+          i => ui.label(headline(offers[i])),
+        )
+        ui.text(new_times(schedule, offers[app.offer]))
+        ui.label("Enter apply   ↑↓ choose   Esc close", style: styles.muted)
+        if ui.is_pressed(:enter) { app.accept(offers[app.offer]) }
+      }
+
+      if ui.is_pressed(:escape) { app.offers = none }
+    },
+  )
+}
+
+fn headline(offer: Suggestion) -> Text {
+  effect = if offer.wait_left == 0 { "no wait" } else { "the wait falls to {offer.wait_left} min" }
+  "{offer.summary()}: {effect}"
+}
+
+fn new_times(schedule: Schedule, offer: Suggestion) -> Text {
+  var lines = List<Text>()
+  for i, before in schedule.timetable.processions[offer.index].stops {
+    after = offer.changed.stops[i]
+    if after.head != before.head {
+      lines.push("{clock.label(before.head)} → {clock.label(after.head)}  {before.landmark}")
+    }
+  }
+
+  lines.push(
+    "No fixed time moves, and no street is walked above {offer.changed.brotherhood.pace} m/min."
+  )
+  lines.join("\n")
+}
+
+fn why_nothing(schedule: Schedule, conflict: Conflict) -> Text {
+  is_out_of_reach = [conflict.holder, conflict.waiter].all(
+    passage => passage.stop
+      >= departure.movable_stops(schedule.timetable.processions[passage.procession])
+  )
+  reason = if is_out_of_reach {
+    "Both have reached a fixed time by this crossing, so their departures make no difference."
+  } else {
+    "No departure change of up to {departure.max_minutes} min shortens this wait without moving a fixed time, exceeding a pace or lengthening another wait."
+  }
+
+  "{reason} To change a route by hand, close this and press w or b."
+}

@@ -1,0 +1,40 @@
+import ./builders { heads }
+import ./driver { Driver, down, escape }
+import ./file_format
+import ./timetable { Timetable }
+
+test "conflicts are listed in order, with a picture of the selected one" {
+  var driver = Driver.example()
+  screen = driver.press("2" + down)
+  expect screen.contains("""
+    21:05 Encarnación La Amargura La Hiniesta 7 min
+    22:00 Orfila El Amor La Amargura 13 min
+    23:50 Catedral El Amor La Amargura 2 min
+    """)
+  expect screen.contains("La Amargura 21:30–22:13 +━━") and screen.contains("━▓▓")
+}
+
+test "an offer shows its new times, and changes nothing until it's applied" {
+  var driver = Driver.example()
+  screen = driver.press("2\r")
+  expect screen.contains("La Amargura leaves 7 min later: no wait")
+  expect screen.contains("21:05 → 21:12 Encarnación")
+  _ = driver.press(escape)
+  expect driver.app.schedule.timetable == file_format.example()
+
+  expect driver.press("\r\r").contains("2 conflicts")
+  expect heads(driver.app.processions()[4]).starts_with("20:32 21:12 21:34 22:00 22:45")
+  expect driver.press("u").contains("3 conflicts")
+}
+
+test "a conflict that no departure can change is explained, and solved by hand" {
+  var driver = Driver.example()
+  expect driver.press("2\r\r\r\r\r").contains("Both have reached a fixed time")
+  expect driver.press("\r" + escape + "b").contains("Catedral: takes 67 min")
+  expect driver.press(down + "---2").contains("No procession keeps another waiting.")
+}
+
+test "an empty timetable has no conflicts" {
+  var driver = Driver.new(Timetable.new())
+  expect driver.press("2\rwb").contains("No procession keeps another waiting.")
+}
