@@ -9,6 +9,7 @@ import ./timetable { Timetable }
 pub table Screen | key: Char | title: Str {
   routes         | '1'       | "Routes"
   conflicts      | '2'       | "Conflicts"
+  crossings      | '3'       | "Crossings"
 }
 
 pub type Notice = done(Text) | refused(Text)

@@ -3,6 +3,7 @@ import extra/term_ui as ui
 import extra/tui { Run }
 import ./app { App, Screen }
 import ./conflicts_view
+import ./crossings_view
 import ./form_view
 import ./route_view
 import ./styles
@@ -25,6 +26,10 @@ pub fn show(edit app: App) {
       :conflicts => {
         conflicts_view.show(edit app)
         conflicts_view.keys
+      }
+      :crossings => {
+        crossings_view.show(app.schedule)
+        crossings_view.keys
       }
     }
 
