@@ -10,6 +10,7 @@ pub table Screen | key: Char | title: Str {
   routes         | '1'       | "Routes"
   conflicts      | '2'       | "Conflicts"
   crossings      | '3'       | "Crossings"
+  itineraries    | '4'       | "Itineraries"
 }
 
 pub type Notice = done(Text) | refused(Text)

@@ -3,6 +3,7 @@ import io
 import extra/term_ui as ui
 import ./app { App }
 import ./file_format
+import ./itinerary
 import ./storage { Storage }
 import ./timetable { Timetable }
 import ./view
@@ -15,12 +16,15 @@ pub fn Desk.new(take timetable: Timetable) -> Desk {
   Desk { storage: Storage.new(timetable), app: App.new(timetable) }
 }
 
-pub fn Desk.show(edit self, path: Path) {
+pub fn Desk.show(edit self, path: Path, print_path: Path) {
   view.show(edit @app)
 
   // Work can go on after a save has failed, and it's tried again until it succeeds.
   if not @is_saved() and ui.every("save", save_delay) { @save(path) }
   if @app.save_failure is not none and ui.is_pressed(:char('L')) { @reload(path) }
+  if @app.screen is :itineraries and ui.is_pressed(:char('p')) {
+    @print(path, print_path) catch e { @app.refuse("Can't print: {e}") }
+  }
 }
 
 fn Desk.is_saved(self) -> Bool { @storage.holds(@app.schedule.timetable) }
@@ -52,4 +56,20 @@ fn Desk.reload(edit self, path: Path) {
   @app.change(theirs)
   @app.save_failure = none
   @app.notice = :done("Loaded the file. To put your version back in its place, press u.")
+}
+
+fn Desk.print(edit self, path: Path, print_path: Path) {
+  count = @app.processions().size
+  if count == 0 { return @app.refuse("There's nothing to print.") }
+
+  // A new timetable has to be on the disk before it can be recognized there.
+  @save(path)
+  if io.is_same_file(path, print_path) {
+    return @app.refuse("Printing would overwrite the timetable.")
+  }
+
+  io.save(print_path, itinerary.for_all(@app.schedule))
+  @app.notice = :done(
+    "Wrote {count.with_noun("itinerary", "itineraries")} to {print_path.display()}, a page each."
+  )
 }

@@ -17,10 +17,11 @@ import ./timetable { Timetable }
 // Plans the processions of one day, which are kept in FILE.
 data Options {
   file: cli.File,
-  print: Bool,  // print every itinerary, and don't open the screen
-}
+  out: cli.File?,  // where the p key writes the itineraries, instead of itineraries.txt
+  print: Bool,     // print every itinerary, and don't open the screen
+} where not (print and out is not none), "--print writes to standard output, so it takes no --out"
 
-Options is cli.Cli { file as "FILE" }
+Options is cli.Cli { file as "FILE", out as "--out SHEETS" }
 
 // How long the program has to finish after a signal such as SIGTERM.
 const time_to_stop = 5s
@@ -46,13 +47,13 @@ fn print_itineraries(path: Path) {
   }
 }
 
-fn run_on_screen(path: Path) -> ui.Ending {
+fn run_on_screen(path: Path, print_path: Path) -> ui.Ending {
   var desk = Desk.new(load(path) else Timetable.new())
   (ending, received) = terminal.full_screen(time_to_stop, screen => with ScreenIo = screen.io() {
     // With no Alt keys, an Esc that closes a dialog can't swallow the key after it.
     options = ui.Options { uses_alt: false, uses_mouse: false }
     ui.run(edit desk, options, (edit draft, edit provider) => with ui.View = edit provider {
-      draft.show(path)
+      draft.show(path, print_path)
     })
   }) catch e {
     fail Failure { message: "can't use the terminal: {e}" }
@@ -76,7 +77,8 @@ fn run(options: Options) -> u8 {
     return 0
   }
 
-  match run_on_screen(options.file.path()) {
+  print_path: Path = if options.out is some(file) { file.path() } else { "itineraries.txt" }
+  match run_on_screen(options.file.path(), print_path) {
     :quit => 0
     :interrupted => 130  // as a shell reports Ctrl-C
   }

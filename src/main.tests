@@ -149,3 +149,25 @@ test "of two copies that save at once, one is told, and can choose either versio
     expect becomes_true(1s, () => saved_title("day.json") == second.1)
   })
 }
+
+test "p writes the itineraries as they now stand" with scenarios {
+  (arguments, path) = each(("day.json", "itineraries.txt"), ("day.json --out a.txt", "a.txt"))
+  with_example(() => {
+    app = open(arguments)
+    press(app, "2\r\r4", "LA AMARGURA: itinerary for marshals")
+    press(app, "p", "Wrote 6 itineraries to {path}")
+    expect read_file(path) == run_command("day.json --print").stdout
+    expect read_file(path) is some(sheets) and sheets.contains("20:32")
+  })
+}
+
+test "p never overwrites the timetable, and says if it can't write" with scenarios {
+  (arguments, keys, message) = each(
+    ("day.json --out ./day.json", "4p", "would overwrite the timetable"),
+    ("itineraries.txt", "x4p", "would overwrite the timetable"),
+    ("day.json --out nowhere/a.txt", "4p", "Can't print"),
+    ("new.json", "4p", "nothing to print"),
+  )
+
+  with_example(() => press(open(arguments), keys, message))
+}

@@ -5,6 +5,7 @@ import ./app { App, Screen }
 import ./conflicts_view
 import ./crossings_view
 import ./form_view
+import ./itinerary_view
 import ./route_view
 import ./styles
 
@@ -30,6 +31,10 @@ pub fn show(edit app: App) {
       :crossings => {
         crossings_view.show(app.schedule)
         crossings_view.keys
+      }
+      :itineraries => {
+        itinerary_view.show(edit app)
+        itinerary_view.keys
       }
     }
 
