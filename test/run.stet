@@ -2,6 +2,7 @@
 //
 // Keep this to starting, a key or two and quitting. Test whole screens with a ui.Session.
 import exec
+import io
 import net
 import settings
 import tasks
@@ -29,9 +30,13 @@ fn main() {
   terminal = Exec.stream(child, :input) else panic("it has no terminal")
   var screen = tui.Pane.new(80, 24, 0)
   wait_for(terminal, edit screen, "There are no brotherhoods yet.")
+  terminal.add("nEl Silencio\r1200\r40\raSan Antonio\r23:40\r2\raCampana\r00:10\r450\r2\r4p".bytes)
+  wait_for(terminal, edit screen, "Wrote 1 itinerary")
   terminal.add("q".bytes)
 
   // Read to the end, since it can't end while the terminal's buffer is full.
   while tasks.limit_waits(10s, () => terminal.next()) is not none {}
   if not exec.wait_for_end(child) is :exited(0) { panic("it didn't end cleanly") }
+  if not io.read_text("itineraries.txt").contains("00:10+1  01:10+1") { panic("wrong itinerary") }
+  if not io.read_text("day.json").contains("Campana") { panic("the route wasn't saved") }
 }
