@@ -103,9 +103,7 @@ pub fn brotherhood_strip(edit app: App) {
     for index, procession in app.processions() {
       style = if index == app.procession { styles.current } else { styles.plain }
       name = procession.brotherhood.name
-      has_conflict = app.schedule.conflicts.any(
-        conflict => conflict.holder.procession == index or conflict.waiter.procession == index
-      )
+      has_conflict = app.schedule.has_conflict(index)
       runs.push(Run { text: if index == app.procession { "[{name}]" } else { " {name} " }, style })
       runs.push(Run { text: if has_conflict { "! " } else { " " }, style: styles.bad })
       if index == app.procession {

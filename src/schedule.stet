@@ -13,6 +13,7 @@ pub type Schedule {
   pub readonly routes: List<List<Passage>>,
   pub readonly crossings: List<Crossing>,
   pub readonly conflicts: List<Conflict>,
+  by_passage: Map<Passage, List<Conflict>>,
 }
 
 pub fn Schedule.new(take timetable: Timetable) -> Schedule {
@@ -36,7 +37,15 @@ pub fn Schedule.new(take timetable: Timetable) -> Schedule {
     crossings[passage.crossing].passages.push(passage)
   }
 
-  Schedule { timetable, routes, crossings, conflicts: conflicts.find_all(passages) }
+  found = conflicts.find_all(passages)
+  var by_passage = Map<Passage, List<Conflict>>()
+  for conflict in found {
+    for side in [conflict.holder, conflict.waiter] {
+      by_passage.get_or_insert(side, []).push(conflict)
+    }
+  }
+
+  Schedule { timetable, routes, crossings, conflicts: found, by_passage }
 }
 
 // `crossings` has the number of the crossing at each of the procession's stops.
@@ -58,7 +67,11 @@ pub fn Schedule.name_of(self, passage: Passage) -> Str {
 }
 
 pub fn Schedule.conflicts_at(self, passage: Passage) -> List<Conflict> {
-  @conflicts.filter(conflict => conflict.holder == passage or conflict.waiter == passage)
+  @by_passage.get(passage) else []
+}
+
+pub fn Schedule.has_conflict(self, procession: Size) -> Bool {
+  @routes[procession].any(passage => @by_passage.has(passage))
 }
 
 // Says what a conflict means for one of its two passages.
