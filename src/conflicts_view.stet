@@ -9,6 +9,9 @@ import ./styles
 import ./suggestions { Suggestion }
 import ./timeline
 
+// More would push the dialog's keys off a screen of 24 rows.
+const max_times_shown = 10
+
 const columns = [
   ui.TableColumn { title: "Time", width: :fixed(7) },
   ui.TableColumn { title: "Crossing" },
@@ -109,6 +112,12 @@ fn new_times(schedule: Schedule, offer: Suggestion) -> Text {
     if after.head != before.head {
       lines.push("{clock.label(before.head)} → {clock.label(after.head)}  {before.landmark}")
     }
+  }
+
+  if lines.size > max_times_shown {
+    hidden = lines.size - (max_times_shown - 1)
+    lines.truncate(max_times_shown - 1)
+    lines.push("and {hidden} more landmarks")
   }
 
   lines.push(

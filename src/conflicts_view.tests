@@ -1,6 +1,7 @@
-import ./builders { heads }
+import ./builders { heads, stop, timetable_of, walking }
 import ./driver { Driver, down, escape }
 import ./file_format
+import ./procession
 import ./timetable { Timetable }
 
 test "conflicts are listed in order, with a picture of the selected one" {
@@ -37,4 +38,16 @@ test "a conflict that no departure can change is explained, and solved by hand" 
 test "an empty timetable has no conflicts" {
   var driver = Driver.new(Timetable.new())
   expect driver.press("2\rwb").contains("No procession keeps another waiting.")
+}
+
+test "an offer for a long route fits on the screen" {
+  route =
+    List.filled_by(30, i => stop(procession.Name("Corner {i}"), "20:{(2 * i).zero_pad(2)}", 50))
+  var driver = Driver.new(timetable_of([
+    walking("La Paz", 100, route),
+    walking("La Cena", 100, [stop("Corner 0", "20:01")]),
+  ]))
+  screen = driver.press("2\r" + down)
+  expect screen.contains("La Paz leaves 1 min earlier: no wait")
+  expect screen.contains("and 21 more landmarks") and screen.contains("Enter apply")
 }
