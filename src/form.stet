@@ -4,7 +4,7 @@ import ./clock { Time }
 import ./procession {
   Abreast, Brotherhood, Metres, Name, Pace, Participants, Procession, Spacing, Stop,
 }
-import ./timetable { Timetable }
+import ./timetable { Timetable, name_key }
 
 pub table Field | label: Str         | wanted: Str {
   title         | "Day"              | "a title, such as Palm Sunday"
@@ -144,7 +144,7 @@ fn Form.rerouted(self, before: Procession, index: Size, is_new: Bool) -> Process
       else fail unusable(:head),
     metres: if index == 0 { 0 } else { Metres.of(@number(:metres)) else fail unusable(:metres) },
     abreast: Abreast.of(@number(:abreast)) else fail unusable(:abreast),
-    is_fixed: not is_new and before.stops[index].is_fixed,
+    is_fixed: starts_fixed(@text(:landmark), if is_new { none } else { before.stops[index] }),
   }
 
   (if is_new {
@@ -158,6 +158,17 @@ fn Form.rerouted(self, before: Procession, index: Size, is_new: Bool) -> Process
       message: problem.message(),
     }
   }
+}
+
+// A cathedral time is fixed as it's entered, so that forgetting to mark it can't let it be moved.
+fn starts_fixed(landmark: Str, replaced: Stop?) -> Bool {
+  stop = replaced else return is_cathedral(landmark)
+  stop.is_fixed or (is_cathedral(landmark) and not is_cathedral(stop.landmark))
+}
+
+fn is_cathedral(landmark: Str) -> Bool {
+  key = name_key(landmark)
+  key.contains("catedral") or key.contains("cathedral")
 }
 
 pub fn Form.text(self, field: Field) -> Str {

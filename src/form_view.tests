@@ -68,3 +68,14 @@ test "an empty timetable can be named, or filled with the example" {
   expect driver.press("tMadrugá\r").starts_with("Madrugá")
   expect driver.press("x").contains("[La Cena]")
 }
+
+test "a cathedral time is fixed without being asked, until it's freed" {
+  entry = each(
+    "aCatedral\r2359\r450\r2\r",
+    "aCathedral door\r2359\r450\r2\r",
+    "aCatdral\r2359\r450\r2\r\r{erase}CATEDRAL\r",
+  )
+  var driver = with_a_church("23:40")
+  expect driver.press(entry).contains("23:59*")
+  expect not driver.press("f\r\r").contains("23:59*")
+}
