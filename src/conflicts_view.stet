@@ -132,7 +132,7 @@ fn why_nothing(schedule: Schedule, conflict: Conflict) -> Text {
       >= departure.movable_stops(schedule.timetable.processions[passage.procession])
   )
   reason = if is_out_of_reach {
-    "Both have reached a fixed time by this crossing, so their departures make no difference."
+    "Both have reached a fixed time by this crossing, and no departure change helps."
   } else {
     "No departure change of up to {departure.max_minutes} min shortens this wait without moving a fixed time, exceeding a pace or lengthening another wait."
   }
