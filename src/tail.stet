@@ -57,13 +57,6 @@ spec fn room_between(stops: [Stop], from: Int, to: Int) -> Int {
   room_between(stops, from, to - 1) + stops[to].metres * 100 * stops[to].abreast
 }
 
-proof fn room_grows(stops: [Stop], from: Int, near: Int, far: Int) {
-  require 0 <= from <= near <= far < stops.size
-  claim room_between(stops, from, near) <= room_between(stops, from, far)
-
-  if near < far { room_grows(stops, from, near, far - 1) }
-}
-
 // Returns when the streets from this stop onward let the last participant past it.
 fn when_way_is_clear(procession: Procession, index: Size) -> Int {
   require index < procession.stops.size
@@ -88,9 +81,7 @@ fn when_way_is_clear(procession: Procession, index: Size) -> Int {
     narrowest = min(narrowest, street.abreast)
     clear = max(clear, entered + filing_time(yet_to_pass, narrowest, pace))
     if yet_to_pass <= room_in(street) {
-      prove every later in next..stops.size { room_between(stops, index, later) >= everyone } by {
-        room_grows(stops, index, next, later)
-      }
+      prove every later in next..stops.size { room_between(stops, index, later) >= everyone }
 
       return max(clear, entered + filling_time(yet_to_pass, street, entered))
     }
