@@ -1,6 +1,8 @@
 // Short ways for tests to make processions.
 import ./clock
-import ./procession { Abreast, Brotherhood, Metres, Name, Pace, Participants, Procession, Stop }
+import ./procession {
+  Abreast, Brotherhood, Metres, Name, Pace, Participants, Procession, Spacing, Stop,
+}
 import ./timetable { Timetable }
 
 pub fn stop(landmark: Name, head: Str, metres: Metres = 0, abreast: Abreast = 2) -> Stop {
@@ -9,14 +11,15 @@ pub fn stop(landmark: Name, head: Str, metres: Metres = 0, abreast: Abreast = 2)
 
 pub fn fixed(take stop: Stop) -> Stop { Stop { ..stop, is_fixed: true } }
 
-// Rows are a metre apart, so 100 participants in pairs take up 50 m.
+// By default rows are a metre apart, so 100 participants in pairs take up 50 m.
 pub fn walking(
   name: Name,
   participants: Participants,
   stops: List<Stop>,
   pace: Pace = 50,
+  spacing: Spacing = 100,
 ) -> Procession {
-  Procession.new(Brotherhood { name, participants, spacing: 100, pace }, stops) catch problem {
+  Procession.new(Brotherhood { name, participants, spacing, pace }, stops) catch problem {
     panic("{problem.message()}")
   }
 }

@@ -58,65 +58,91 @@ test "the largest numbers don't overflow" {
   expect clearing_times(Procession.new(who, route))[1] == 2879 + 100_000_000 * 2879
 }
 
-// Walks each participant a metre at a time, and returns when the last one passes each stop. It
-// expects rows a metre apart, so that each metre of a street holds `abreast` people.
+test "rows that are further apart take longer to pass" {
+  route = [stop("A", "20:00"), stop("B", "20:50", 1000)]
+  for (spacing, minutes) in [(50, 5), (100, 10), (170, 17), (171, 18)] {
+    expect clearing_times(walking("La Paz", 400, route, spacing: spacing))[0] == 20 * 60 + minutes
+  }
+}
+
+// Walks each participant a step at a time, and returns when the last one passes each stop. A step
+// is the distance between two rows, so each holds `abreast` people. Streets have to be whole steps.
 fn simulated_tails(procession: Procession) -> List<F64> {
   stops = procession.stops
   people = procession.brotherhood.participants
-  step = 1.0 / F64(procession.brotherhood.pace)
+  spacing = procession.brotherhood.spacing
+  quickest_step = F64(spacing) / F64(procession.brotherhood.pace * 100)
+  lengths = stops.map(stop => stop.metres * 100 / spacing)
 
-  // For each metre: when the cross passes its start, and its width. The last street is repeated, to
+  // For each step: when the cross passes its start, and its width. The last street is repeated, to
   // stand for the inside of the church.
   var cross: List<F64> = [F64(stops[0].head)], widths = List<Int>(), marks: List<Int> = [0]
   for i in 1..=stops.size {
     last = min(i, stops.size - 1)
-    minutes_a_metre = if last == 0 {
-      step
+    minutes_a_step = if last == 0 {
+      quickest_step
     } else {
-      F64(stops[last].head - stops[last - 1].head) / F64(stops[last].metres)
+      F64(stops[last].head - stops[last - 1].head) / F64(lengths[last])
     }
 
-    for _ in 0..(if i < stops.size { stops[i].metres } else { people + 1 }) {
-      cross.push(cross[cross.size - 1] + minutes_a_metre)
+    for _ in 0..(if i < stops.size { lengths[i] } else { people + 1 }) {
+      cross.push(cross[cross.size - 1] + minutes_a_step)
       widths.push(stops[last].abreast)
     }
 
     if i < stops.size { marks.push(widths.size) }
   }
 
-  // Each participant waits for the one who is a row ahead to leave the next metre.
+  // Each participant waits for the one who is a row ahead to leave the next step.
   var passed: List<List<F64>> = [cross]
   for person in 1..=people {
     var times = List<F64>()
-    for metre in 0..cross.size - person {
-      arrived = if metre == 0 {
+    for step in 0..cross.size - person {
+      arrived = if step == 0 {
         passed[max(person - stops[0].abreast, 0)][0]
       } else {
-        times[metre - 1]
+        times[step - 1]
       }
 
-      times.push(max(arrived + step, passed[max(person - widths[metre], 0)][metre + 1]))
+      times.push(max(arrived + quickest_step, passed[max(person - widths[step], 0)][step + 1]))
     }
 
     passed.push(times)
   }
 
-  marks.map(metre => passed[people][metre])
+  marks.map(step => passed[people][step])
 }
 
-test "the times agree with walking every participant through the streets" (sketch: Sketch) {
-  procession = sketch.build("La Paz")
+fn expect_as_simulated(procession: Procession) {
   derived = clearing_times(procession)
+  pace = procession.brotherhood.pace
 
-  // The simulation moves whole rows by whole metres, and the slowest metre takes under a minute.
+  // The simulation moves whole rows by whole steps, and the slowest step takes under a minute.
   for i, simulated in simulated_tails(procession) {
     expect F64(derived[i]) > simulated - 1.0
 
     // A tail that's hurrying is given whole minutes for each street.
-    is_hurrying =
-      i > 0 and derived[i] == derived[i - 1] + procession.stops[i].metres.ceil_div(sketch.pace)
+    is_hurrying = i > 0 and derived[i] == derived[i - 1] + procession.stops[i].metres.ceil_div(pace)
     expect is_hurrying or F64(derived[i]) < simulated + 1.001
   }
+}
+
+test "the times agree with walking every participant through the streets" (sketch: Sketch) {
+  expect_as_simulated(sketch.build("La Paz"))
+}
+
+test "they agree for rows that are closer than a metre, or further apart" (sketch: Sketch) {
+  spacing = each(40, 75, 150, 230)
+
+  // Streets are made a multiple of 20 rows long, which is whole metres for these spacings.
+  var stops = sketch.build("La Paz").stops
+  pace = (sketch.pace * spacing).ceil_div(100)
+  for i in 1..stops.size {
+    stops[i].metres = stops[i].metres.round_up(20) * spacing / 100
+    stops[i].head = stops[i - 1].head + stops[i].metres.ceil_div(pace) + sketch.streets[i - 1].spare
+  }
+
+  expect_as_simulated(walking("La Paz", sketch.participants, stops, pace, spacing))
 }
 
 test "one more participant never clears a corner sooner" (sketch: Sketch) {
