@@ -9,7 +9,15 @@ pub data Passage { procession: Size, stop: Size, crossing: Size, head: Int, tail
 // loops back into its own tail.
 pub data Conflict { holder: Passage, waiter: Passage }
 
-pub fn Conflict.wait(self) -> Int { @holder.tail - @waiter.head }
+pub fn Conflict.wait(self) -> Int {
+  // That's just long enough for the holder to have gone.
+  claim if @is_real() {
+    @holder.occupies(@waiter.crossing, @waiter.head + result - 1)
+      and not @holder.occupies(@waiter.crossing, @waiter.head + result)
+  }
+
+  @holder.tail - @waiter.head
+}
 
 spec fn Passage.occupies(self, crossing: Int, minute: Int) -> Bool {
   @crossing == crossing and @head <= minute < @tail
@@ -23,12 +31,22 @@ spec fn collide(a: Passage, b: Passage) -> Bool {
 }
 
 // The one that arrives first holds the crossing. In a tie, it's the one that clears sooner.
+spec fn Passage.may_hold_before(self, other: Passage) -> Bool {
+  @head <= other.head and (@head < other.head or @tail <= other.tail)
+}
+
+// The waiter does arrive at a crossing that's occupied, by someone who has the right to it.
+pub spec fn Conflict.is_real(self) -> Bool {
+  @holder.occupies(@waiter.crossing, @waiter.head) and @holder.may_hold_before(@waiter)
+}
+
+pub spec fn Conflict.is_between(self, a: Passage, b: Passage) -> Bool {
+  (@holder == a and @waiter == b) or (@holder == b and @waiter == a)
+}
+
 pub fn between(a: Passage, b: Passage) -> Conflict? {
   claim (result is not none) == collide(a, b)
-  claim if result is some(found) {
-    (found == Conflict { holder: a, waiter: b } or found == Conflict { holder: b, waiter: a })
-      and found.holder.occupies(found.waiter.crossing, found.waiter.head)
-  }
+  claim if result is some(found) { found.is_between(a, b) and found.is_real() }
 
   (holder, waiter) = if a.head < b.head or (a.head == b.head and a.tail <= b.tail) {
     (a, b)
@@ -44,6 +62,11 @@ pub fn between(a: Passage, b: Passage) -> Conflict? {
 
 // How long one of these two has to wait for the other, which is 0 if they don't meet.
 pub fn wait_between(a: Passage, b: Passage) -> Int {
+  claim if collide(a, b) { result > 0 } else { result == 0 }
+  claim every conflict: Conflict {
+    if conflict.is_between(a, b) and conflict.is_real() { result == conflict.wait() }
+  }
+
   if between(a, b) is some(conflict) { conflict.wait() } else { 0 }
 }
 
@@ -61,23 +84,47 @@ spec fn covers(conflicts: [Conflict], passages: [Passage]) -> Bool {
   }
 }
 
+pub spec fn are_distinct(passages: [Passage]) -> Bool {
+  every j in 0..passages.size {
+    every i in 0..j { passages[i] != passages[j] }
+  }
+}
+
+// No passage is in conflict with itself, and no two are listed twice, either way round.
+pub spec fn has_no_repeats(conflicts: [Conflict]) -> Bool {
+  every j in 0..conflicts.size {
+    conflicts[j].holder != conflicts[j].waiter and every i in 0..j {
+      not conflicts[i].is_between(conflicts[j].holder, conflicts[j].waiter)
+    }
+  }
+}
+
 // Returns the conflicts in the order that they would happen.
 pub fn find_all(passages: [Passage]) -> List<Conflict> {
   claim covers(result, passages)
-
-  // Whoever is said to wait does arrive at an occupied crossing.
   claim every found in result {
-    passages.has(found.holder)
-      and passages.has(found.waiter)
-      and found.holder.occupies(found.waiter.crossing, found.waiter.head)
+    passages.has(found.holder) and passages.has(found.waiter) and found.is_real()
   }
+
+  claim if are_distinct(passages) { has_no_repeats(result) }
+  claim every i in 1..result.size { result[i - 1].waiter.head <= result[i].waiter.head }
 
   var found = List<Conflict>()
   for j in 0..passages.size {
+    invariant every listed in found {
+      passages[..j].has(listed.holder) and passages[..j].has(listed.waiter)
+    }
+
     for i in 0..j {
       invariant covers(found, passages[..j])
       invariant every k in 0..i {
         if collide(passages[k], passages[j]) { is_listed(found, passages[k], passages[j]) }
+      }
+
+      invariant if are_distinct(passages) { has_no_repeats(found) }
+      invariant every listed in found {
+        (passages[..j].has(listed.holder) and passages[..j].has(listed.waiter))
+          or any k in 0..i { listed.is_between(passages[k], passages[j]) }
       }
 
       if between(passages[i], passages[j]) is some(conflict) { found.push(conflict) }
