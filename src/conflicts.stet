@@ -24,7 +24,7 @@ spec fn Passage.occupies(self, crossing: Int, minute: Int) -> Bool {
 }
 
 // There's a minute in which both are on the same crossing.
-spec fn collide(a: Passage, b: Passage) -> Bool {
+pub spec fn collide(a: Passage, b: Passage) -> Bool {
   any minute: Int {
     a.occupies(a.crossing, minute) and b.occupies(a.crossing, minute)
   }
@@ -70,7 +70,7 @@ pub fn wait_between(a: Passage, b: Passage) -> Int {
   if between(a, b) is some(conflict) { conflict.wait() } else { 0 }
 }
 
-spec fn is_listed(conflicts: [Conflict], a: Passage, b: Passage) -> Bool {
+pub spec fn is_listed(conflicts: [Conflict], a: Passage, b: Passage) -> Bool {
   conflicts.has(Conflict { holder: a, waiter: b })
     or conflicts.has(Conflict { holder: b, waiter: a })
 }
