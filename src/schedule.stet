@@ -1,8 +1,10 @@
 // A timetable with all that follows from it: the tails, the crossings and the conflicts.
-import ./conflicts { Conflict, Passage }
+import ./conflicts { Conflict, Passage, are_distinct, collide, has_no_repeats, is_listed }
 import ./procession { Procession }
 import ./tail
 import ./timetable { Timetable, name_key }
+
+part proofs/schedule
 
 // A landmark, as it was first spelled, and those who pass it in order of arrival.
 pub data Crossing { name: Text, passages: List<Passage> }
@@ -18,6 +20,44 @@ pub type Schedule {
   claim follow(@routes, @timetable.processions)
   claim name_the_stops(@crossings, @routes, @timetable.processions)
   claim are_different_places(@crossings)
+  // A crossing lists the passages that go through it, and no others.
+  claim every number in 0..@crossings.size {
+    every passage: Passage {
+      @crossings[number].passages.has(passage)
+        == (is_on(@routes, passage) and passage.crossing == number)
+    }
+  }
+  // Every collision is a conflict, once, and nothing else is.
+  claim every a: Passage {
+    every b: Passage {
+      if is_on(@routes, a) and is_on(@routes, b) and a != b and collide(a, b) {
+        is_listed(@conflicts, a, b)
+      }
+    }
+  }
+  claim every conflict in @conflicts {
+    is_on(@routes, conflict.holder) and is_on(@routes, conflict.waiter) and conflict.is_real()
+  }
+  claim has_no_repeats(@conflicts)
+  claim is_index_by_passage(@by_passage, @conflicts)
+
+pub spec fn is_on(routes: [List<Passage>], passage: Passage) -> Bool {
+  routes.get(passage.procession) is some(route) and route.get(passage.stop) == passage
+}
+
+spec fn involving(conflicts: [Conflict], passage: Passage) -> [Conflict] {
+  conflicts.filter(conflict => conflict.holder == passage or conflict.waiter == passage)
+}
+
+spec fn is_index_by_passage(index: Map<Passage, List<Conflict>>, conflicts: [Conflict]) -> Bool {
+  every passage: Passage {
+    if index.get(passage) is some(listed) {
+      listed == involving(conflicts, passage) and listed.size > 0
+    } else {
+      involving(conflicts, passage).size == 0
+    }
+  }
+}
 
 // Each stop has a passage, with its own head and tail.
 spec fn follow(routes: [List<Passage>], processions: [Procession]) -> Bool {
@@ -72,11 +112,13 @@ pub fn Schedule.new(take timetable: Timetable) -> Schedule {
     invariant follow(routes, timetable.processions[..index])
     invariant name_the_stops(crossings, routes, timetable.processions[..index])
     invariant is_index_of(numbers, crossings)
+    invariant every crossing in crossings { crossing.passages.is_empty() }
 
     var route = List<Size>()
     for at, stop in procession.stops {
       invariant name_the_stops(crossings, routes, timetable.processions[..index])
       invariant is_index_of(numbers, crossings)
+      invariant every crossing in crossings { crossing.passages.is_empty() }
       invariant route.size == at
         and every k in 0..at { is_named(crossings, route[k], procession.stops[k].landmark) }
 
@@ -92,19 +134,51 @@ pub fn Schedule.new(take timetable: Timetable) -> Schedule {
   }
 
   passages = routes.flat_map(route => route)
-  for passage in passages.sorted_by(passage => passage.head) {
-    crossings[passage.crossing].passages.push(passage)
-  }
-
+  proof joined_routes(routes)
+  list_arrivals(edit crossings, passages)
   found = conflicts.find_all(passages)
-  var by_passage = Map<Passage, List<Conflict>>()
-  for conflict in found {
-    for side in [conflict.holder, conflict.waiter] {
-      by_passage.get_or_insert(side, []).push(conflict)
+  by_passage = index_by_passage(found)
+  Schedule { timetable, routes, crossings, conflicts: found, by_passage }
+}
+
+fn list_arrivals(edit crossings: List<Crossing>, passages: [Passage]) {
+  claim crossings.size == old crossings.size
+  claim every number in 0..crossings.size { crossings[number].name == (old crossings)[number].name }
+  claim every number in 0..crossings.size {
+    every passage: Passage {
+      crossings[number].passages.has(passage)
+        == ((old crossings)[number].passages.has(passage)
+          or (passages.has(passage) and passage.crossing == number))
     }
   }
 
-  Schedule { timetable, routes, crossings, conflicts: found, by_passage }
+  arrivals = passages.sorted_by(passage => passage.head)
+  for at, arrival in arrivals {
+    invariant every number in 0..crossings.size {
+      every passage: Passage {
+        crossings[number].passages.has(passage)
+          == ((old crossings)[number].passages.has(passage)
+            or (arrivals[..at].has(passage) and passage.crossing == number))
+      }
+    }
+
+    crossings[arrival.crossing].passages.push(arrival)
+  }
+}
+
+fn index_by_passage(found: [Conflict]) -> Map<Passage, List<Conflict>> {
+  proved require has_no_repeats(found)
+  claim is_index_by_passage(result, found)
+
+  var index = Map<Passage, List<Conflict>>()
+  for at, conflict in found {
+    invariant is_index_by_passage(index, found[..at])
+
+    index.get_or_insert(conflict.holder, []).push(conflict)
+    index.get_or_insert(conflict.waiter, []).push(conflict)
+  }
+
+  index
 }
 
 // `crossings` has the number of the crossing at each of the procession's stops.
@@ -128,11 +202,45 @@ pub fn Schedule.name_of(self, passage: Passage) -> Str {
 }
 
 pub fn Schedule.conflicts_at(self, passage: Passage) -> List<Conflict> {
+  claim result == involving(@conflicts, passage)
+
   @by_passage.get(passage) else []
 }
 
 pub fn Schedule.has_conflict(self, procession: Size) -> Bool {
+  claim result == @conflicts.any(
+    conflict => conflict.holder.procession == procession or conflict.waiter.procession == procession
+  )
+
   @routes[procession].any(passage => @by_passage.has(passage))
+}
+
+// The whole way from what was entered to what's marked: two stops are marked as a conflict exactly
+// when they're at one landmark, and each cross gets there before the other's tail has cleared.
+pub proof fn marks_every_meeting(schedule: Schedule, a: Size, a_stop: Size, b: Size, b_stop: Size) {
+  spec processions = schedule.timetable.processions
+
+  require a < processions.size and a_stop < processions[a].stops.size
+  require b < processions.size and b_stop < processions[b].stops.size
+  require a != b or a_stop != b_stop
+
+  spec ours = processions[a].stops[a_stop]
+  spec theirs = processions[b].stops[b_stop]
+  spec passage = schedule.routes[a][a_stop]
+  spec other = schedule.routes[b][b_stop]
+  spec is_same_place = name_key(ours.landmark) == name_key(theirs.landmark)
+  spec overlap = ours.head < tail.clearing_times(processions[b])[b_stop]
+    and theirs.head < tail.clearing_times(processions[a])[a_stop]
+  spec is_marked =
+    schedule.conflicts_at(passage).any(conflict => conflict.is_between(passage, other))
+  claim is_marked == (is_same_place and overlap)
+
+  prove is_on(schedule.routes, passage) and is_on(schedule.routes, other) and passage != other
+  prove is_same_place == (passage.crossing == other.crossing)
+  prove overlap == (passage.head < other.tail and other.head < passage.tail)
+  prove collide(passage, other) == (conflicts.between(passage, other) is not none)
+  prove collide(passage, other) == (is_same_place and overlap)
+  prove is_marked == is_listed(schedule.conflicts, passage, other)
 }
 
 // Says what a conflict means for one of its two passages.
