@@ -55,7 +55,7 @@ test "a long procession holds up each one that arrives, and not only the next" {
 
 test "a landmark is the same however it's typed" {
   first = passing("La Paz", 400, "La Encarnación", "20:00")
-  spelling = each("la encarnacion", " LA  ENCARNACIÓN ", "La Encarnacio\u{301}n")
+  spelling = each("la encarnacion", " LA  ENCARNACIÓN ", "LaEncarnación", "La Encarnacio\u{301}n")
   expect waits([first, passing("La Cena", 400, spelling, "20:05")]).size == 1
 }
 

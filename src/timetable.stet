@@ -11,7 +11,7 @@ pub fn NameTaken.message(self) -> Text { "There's already a brotherhood called {
 
 // Two names are the same if they differ only in case, accents or spacing. A conflict would be
 // missed if "Encarnacion" and "Encarnación" were different places.
-pub fn name_key(name: Str) -> Text { unicode.words(text_search.fold(name)).join(" ") }
+pub fn name_key(name: Str) -> Text { unicode.words(text_search.fold(name)).join("") }
 
 pub fn Timetable.new() -> Timetable { Timetable {} }
 
