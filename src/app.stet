@@ -1,7 +1,7 @@
 // The state of the interface, and what the coordinator can do to it.
 import ./conflicts { Passage }
 import ./form { Field, Form }
-import ./procession { Problem, Procession, Stop }
+import ./procession { Problem, Procession, Stop, is_safe_change }
 import ./schedule { Schedule }
 import ./suggestions { Suggestion }
 import ./timetable { Timetable }
@@ -54,6 +54,8 @@ pub fn App.turn(edit self, step: i8) {
 
 // Every change to the timetable comes through here.
 pub fn App.change(edit self, take timetable: Timetable) {
+  claim @schedule.timetable == old timetable
+
   if timetable == @schedule.timetable { return }
   @undo_stack.push(@version(@procession, @stop))
   @redo_stack.clear()
@@ -113,7 +115,27 @@ pub fn App.toggle_fixed(edit self) {
   })
 }
 
+// Only one procession's times differ, and none of those is fixed or needs more than its pace.
+spec fn is_safe_retiming(before: Timetable, after: Timetable, index: Int) -> Bool {
+  after.title == before.title
+    and after.processions.size == before.processions.size
+    and every i in 0..before.processions.size {
+      if i == index {
+        is_safe_change(before.processions[i], after.processions[i])
+      } else {
+        after.processions[i] == before.processions[i]
+      }
+    }
+}
+
 pub fn App.move_times(edit self, minutes: i8) {
+  claim is_safe_retiming(old @schedule.timetable, @schedule.timetable, old @procession)
+
+  // It does move the selected time, unless it says why not.
+  claim @notice is some(:refused(_))
+    or @processions()[old @procession].stops[old @stop].head
+      == old @processions()[@procession].stops[@stop].head + minutes
+
   index = @stop
   if @processions()[@procession].stops[index].is_fixed {
     return @refuse("That time is fixed. Press f to free it.")

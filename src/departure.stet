@@ -1,22 +1,11 @@
 // Changes when a procession leaves its church, without moving a fixed time.
 import ./clock { Time }
-import ./procession { Procession, Stop, is_walkable, walking_time }
+import ./procession { Procession, is_safe_change, walking_time }
 
 // A change counts as small up to this many minutes, either way.
 pub const max_minutes = 20
 
 pub type Shift = Int where -max_minutes <= it <= max_minutes
-
-// `after` is the same procession on the same route, with its fixed times and its pace respected.
-pub spec fn is_safe_change(before: Procession, after: Procession) -> Bool {
-  after.brotherhood == before.brotherhood
-    and after.stops.size == before.stops.size
-    and is_walkable(after.stops, before.brotherhood.pace)
-    and every i in 0..before.stops.size {
-      Stop { ..after.stops[i], head: before.stops[i].head } == before.stops[i]
-        and if before.stops[i].is_fixed { after.stops[i].head == before.stops[i].head }
-    }
-}
 
 // The number of stops before the first fixed one. Only these follow the departure.
 pub fn movable_stops(procession: Procession) -> Size {

@@ -43,6 +43,17 @@ pub spec fn is_walkable(stops: [Stop], pace: Int) -> Bool {
   }
 }
 
+// `after` is the same procession on the same route, with its fixed times and its pace respected.
+pub spec fn is_safe_change(before: Procession, after: Procession) -> Bool {
+  after.brotherhood == before.brotherhood
+    and after.stops.size == before.stops.size
+    and is_walkable(after.stops, before.brotherhood.pace)
+    and every i in 0..before.stops.size {
+      Stop { ..after.stops[i], head: before.stops[i].head } == before.stops[i]
+        and if before.stops[i].is_fixed { after.stops[i].head == before.stops[i].head }
+    }
+}
+
 pub type Problem =
   | no_distance(landmark: Text)
   | out_of_order(landmark: Text, previous: Text, previous_head: Time)
@@ -132,8 +143,29 @@ pub fn Procession.with_stop_removed(self, index: Size) -> Procession {
   Procession.new(@brotherhood, stops)
 }
 
+// The times from `index` up to the next fixed one differ by these minutes, and the rest don't
+// differ.
+spec fn has_moved(before: Procession, after: Procession, index: Int, minutes: Int) -> Bool {
+  after.stops.size == before.stops.size and every i in 0..before.stops.size {
+    if index <= i and every k in 0..=i { k < index or not before.stops[k].is_fixed } {
+      after.stops[i].head == before.stops[i].head + minutes
+    } else {
+      after.stops[i].head == before.stops[i].head
+    }
+  }
+}
+
 // Moves a stop's time along with those after it, up to the next fixed one.
 pub fn Procession.with_times_moved(self, index: Size, minutes: i32) -> Procession {
+  claim if succeeds {
+    is_safe_change(self, result) and has_moved(self, result, index, minutes)
+  }
+
+  // It's refused only if no procession could have those times.
+  claim every after: Procession {
+    if is_safe_change(self, after) and has_moved(self, after, index, minutes) { succeeds }
+  }
+
   var stops = @stops
   for i in index..stops.size {
     if stops[i].is_fixed { break }

@@ -1,7 +1,7 @@
 // Looks for small departure changes that would ease a conflict.
 import ./conflicts { Conflict, Passage, wait_between }
-import ./departure { Shift, is_safe_change, max_minutes }
-import ./procession { Procession }
+import ./departure { Shift, max_minutes }
+import ./procession { Procession, is_safe_change }
 import ./schedule { Schedule, passages_of }
 
 pub data Suggestion {

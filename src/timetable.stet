@@ -18,6 +18,15 @@ pub fn Timetable.new() -> Timetable { Timetable {} }
 // Replaces the procession at this index, or adds one if the index is just past the end.
 pub fn Timetable.put(edit self, index: Size, take procession: Procession) {
   require index <= @processions.size
+  claim @title == old @title
+  claim @processions
+    == if fails {
+      old @processions
+    } else if index == old @processions.size {
+      old @processions + [old procession]
+    } else {
+      (old @processions).with_item_at(index, old procession)
+    }
 
   key = name_key(procession.brotherhood.name)
   for i, other in @processions {
