@@ -60,8 +60,27 @@ pub fn between(a: Passage, b: Passage) -> Conflict? {
   Conflict { holder, waiter }
 }
 
+// A passage's times alone, for claims about times that it might be given.
+pub spec data Span { head: Int, tail: Int }
+
+pub spec fn Passage.span(self) -> Span { Span { head: @head, tail: @tail } }
+
+// How long the later of two crosses waits for the other's tail, if they're bound for one crossing.
+pub spec fn waiting_time(a: Span, b: Span) -> Int {
+  clear = if a.head < b.head {
+    a.tail
+  } else if b.head < a.head {
+    b.tail
+  } else {
+    min(a.tail, b.tail)
+  }
+
+  max(clear - max(a.head, b.head), 0)
+}
+
 // How long one of these two has to wait for the other, which is 0 if they don't meet.
 pub fn wait_between(a: Passage, b: Passage) -> Int {
+  claim result == if a.crossing == b.crossing { waiting_time(a.span(), b.span()) } else { 0 }
   claim if collide(a, b) { result > 0 } else { result == 0 }
   claim every conflict: Conflict {
     if conflict.is_between(a, b) and conflict.is_real() { result == conflict.wait() }

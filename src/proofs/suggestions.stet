@@ -1,0 +1,109 @@
+part of suggestions
+
+// `route` is the one at `index`, with the times that `changed` would give it.
+spec fn is_retimed(schedule: Schedule, index: Int, changed: Procession, route: [Passage]) -> Bool {
+  0 <= index < schedule.routes.size
+    and is_route_of(route, index, changed)
+    and route.size == schedule.routes[index].size
+    and every stop in 0..route.size {
+      route[stop].crossing == schedule.routes[index][stop].crossing
+    }
+}
+
+proof fn moved_waits(schedule: Schedule, index: Int, changed: Procession, route: List<Passage>) {
+  require is_retimed(schedule, index, changed, route)
+  claim every a: Passage {
+    every b: Passage {
+      if is_on(schedule.routes, a) and is_on(schedule.routes, b) {
+        wait_between(moved(a, route), moved(b, route)) == wait_if(index, changed, a, b)
+      }
+    }
+  }
+
+  prove every a: Passage {
+    if is_on(schedule.routes, a) {
+      moved(a, route).crossing == a.crossing
+        and moved(a, route).span() == span_if(index, changed, a)
+    }
+  }
+}
+
+// What `lengthens_a_wait` looks for at each of a route's new passages.
+spec fn is_worse_off(schedule: Schedule, route: List<Passage>, new: Passage) -> Bool {
+  old_route = schedule.routes.get(new.procession) else return false
+  before = old_route.get(new.stop) else return false
+  crossing = schedule.crossings.get(new.crossing) else return false
+  any other in crossing.passages {
+    other != before and wait_between(new, moved(other, route)) > wait_between(before, other)
+  }
+}
+
+// Only a wait on the changed route can grow, and only with another passage at the same crossing.
+proof fn one_route_decides(
+  schedule: Schedule,
+  index: Int,
+  changed: Procession,
+  route: List<Passage>,
+) {
+  require is_retimed(schedule, index, changed, route)
+
+  spec is_worse = any new in route { is_worse_off(schedule, route, new) }
+  claim is_harmless(schedule, index, changed) == not is_worse
+
+  if is_worse {
+    prove every stop in 0..route.size {
+      if is_harmless(schedule, index, changed) { not is_worse_off(schedule, route, route[stop]) }
+    } by {
+      moved_waits(schedule, index, changed, route)
+      prove is_on(schedule.routes, schedule.routes[index][stop])
+      prove moved(schedule.routes[index][stop], route) == route[stop]
+    }
+  } else {
+    prove every a: Passage {
+      every b: Passage {
+        if is_on(schedule.routes, a) and is_on(schedule.routes, b) and a != b {
+          wait_if(index, changed, a, b) <= wait_between(a, b)
+        }
+      }
+    } by {
+      if a.crossing == b.crossing and a.procession == index {
+        no_worse(schedule, index, changed, route, a, b)
+      }
+
+      if a.crossing == b.crossing and b.procession == index {
+        no_worse(schedule, index, changed, route, b, a)
+      }
+    }
+  }
+}
+
+proof fn no_worse(
+  schedule: Schedule,
+  index: Int,
+  changed: Procession,
+  route: List<Passage>,
+  ours: Passage,
+  other: Passage,
+) {
+  require is_retimed(schedule, index, changed, route)
+  require is_on(schedule.routes, ours), is_on(schedule.routes, other), ours != other
+  require ours.procession == index, ours.crossing == other.crossing
+  require not is_worse_off(schedule, route, route[ours.stop])
+  claim wait_if(index, changed, ours, other) <= wait_between(ours, other)
+
+  moved_waits(schedule, index, changed, route)
+  prove moved(ours, route) == route[ours.stop]
+  prove schedule.crossings[ours.crossing].passages.has(other)
+}
+
+spec fn is_best_so_far(
+  schedule: Schedule,
+  conflict: Conflict,
+  best: Suggestion?,
+  shortest: Int,
+) -> Bool {
+  offer = best else return shortest == conflict.wait()
+  offer.wait_left == shortest
+    and offer.is_safe(schedule.timetable.processions)
+    and offer.eases(schedule, conflict)
+}
