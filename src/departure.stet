@@ -36,6 +36,8 @@ pub spec fn is_shift(before: Procession, after: Procession, minutes: Int, throug
 // fixed time, the whole route moves. Returns none if that can't be done at the stated pace.
 pub fn shifted(procession: Procession, minutes: Shift, through: Size) -> Procession? {
   require through < movable_stops(procession)
+  claim never panics
+  claim terminates
   claim if result is some(after) { is_safe_change(procession, after) }
   claim if result is some(after) { after.stops[0].head == procession.stops[0].head + minutes }
   claim if result is some(after) { is_shift(procession, after, minutes, through) }
@@ -80,6 +82,7 @@ pub fn shifted(procession: Procession, minutes: Shift, through: Size) -> Process
 // each street has to spare, and gained time is spent in proportion to the minutes that each takes.
 fn eased(procession: Procession, minutes: Shift, through: Size, at: Size) -> Int? {
   proved require through < at < movable_stops(procession) < procession.stops.size
+  claim if result is some(shift) { shift.abs() <= minutes.abs() }
   claim (result is none) == (shares_after(procession, minutes, through) == 0)
   claim if result is some(shift) {
     procession.stops[at].head + shift == eased_head(procession, minutes, through, at)
@@ -87,6 +90,7 @@ fn eased(procession: Procession, minutes: Shift, through: Size, at: Size) -> Int
 
   var whole = 0, ahead = 0
   for i in through + 1..movable_stops(procession) + 1 {
+    invariant 0 <= ahead <= whole <= procession.stops[i - 1].head
     invariant whole
       == shares_up_to(procession, minutes, i - 1) - shares_up_to(procession, minutes, through)
     invariant ahead

@@ -57,6 +57,32 @@ pub spec fn Suggestion.eases(self, schedule: Schedule, conflict: Conflict) -> Bo
     and is_harmless(schedule, @index, @changed)
 }
 
+// The wait that this change of departure would leave, or none if it's impossible, doesn't shorten
+// the wait or lengthens another.
+spec fn outcome(
+  schedule: Schedule,
+  conflict: Conflict,
+  index: Size,
+  minutes: Shift,
+  through: Size,
+) -> Int? {
+  procession = try schedule.timetable.processions.get(index)
+  if minutes == 0 or through >= departure.movable_stops(procession) { return none }
+
+  changed = try departure.shifted(procession, minutes, through)
+  wait = wait_if(index, changed, conflict.holder, conflict.waiter)
+  if wait < conflict.wait() and is_harmless(schedule, index, changed) { wait } else { none }
+}
+
+spec fn Suggestion.goes_like(self, index: Int, minutes: Int) -> Bool {
+  @index == index and (@minutes < 0) == (minutes < 0)
+}
+
+// It leaves a shorter wait, or the same wait by a change that's no larger.
+spec fn Suggestion.is_as_good_as(self, wait: Int, minutes: Int) -> Bool {
+  @wait_left < wait or (@wait_left == wait and @minutes.abs() <= minutes.abs())
+}
+
 // Returns the best way for each of the two processions to leave earlier, and to leave later. Those
 // that leave the shortest wait come first, and then the smallest.
 pub fn for_conflict(schedule: Schedule, conflict: Conflict) -> List<Suggestion> {
@@ -64,17 +90,53 @@ pub fn for_conflict(schedule: Schedule, conflict: Conflict) -> List<Suggestion> 
   claim every offer in result { offer.is_safe(schedule.timetable.processions) }
   claim every offer in result { offer.eases(schedule, conflict) }
 
+  // Whichever change of departure would help, one that's as good is offered, for the same
+  // procession and in the same direction.
+  claim every index: Size {
+    every minutes: Shift {
+      every through: Size {
+        if outcome(schedule, conflict, index, minutes, through) is some(wait) {
+          any offer in result {
+            offer.goes_like(index, minutes) and offer.is_as_good_as(wait, minutes)
+          }
+        }
+      }
+    }
+  }
+
+  // The best come first.
+  claim every i in 1..result.size {
+    result[i - 1].is_as_good_as(result[i].wait_left, result[i].minutes)
+  }
+
   var involved: List<Size> = [conflict.waiter.procession]
   involved.push_unique(conflict.holder.procession)
 
   var offers = List<Suggestion>()
-  for index in involved {
-    for direction in Direction.all {
+  for done, index in involved {
+    invariant every earlier in involved[..done] {
+      every direction: Direction { has_best(schedule, conflict, offers, earlier, direction) }
+    }
+
+    for tried, direction in Direction.all {
+      invariant every earlier in involved[..done] {
+        every way: Direction { has_best(schedule, conflict, offers, earlier, way) }
+      }
+
+      invariant every way in Direction.all[..tried] {
+        has_best(schedule, conflict, offers, index, way)
+      }
+
       if best_change(schedule, conflict, index, direction) is some(offer) { offers.push(offer) }
     }
   }
 
   offers.sort_by(offer => (offer.wait_left, offer.minutes.abs()))
+  prove every index in involved {
+    every way: Direction { has_best(schedule, conflict, offers, index, way) }
+  }
+
+  proof both_ways_are_enough(schedule, conflict, offers)
   offers
 }
 
@@ -87,16 +149,28 @@ fn best_change(
   proved require schedule.conflicts.has(conflict)
   claim if result is some(offer) { offer.is_safe(schedule.timetable.processions) }
   claim if result is some(offer) { offer.eases(schedule, conflict) }
+  claim beats_all(schedule, conflict, result, index, direction, max_minutes)
 
   procession = schedule.timetable.processions[index]
   crossings = schedule.routes[index].map(passage => passage.crossing)
   var best: Suggestion? = none, shortest = conflict.wait()
-  for size in 1..=max_minutes {
+  for size in 1..max_minutes + 1 {
     invariant is_best_so_far(schedule, conflict, best, shortest)
+    invariant if best is some(offer) {
+      offer.index == index and 0 < signed(direction, offer.minutes) < size
+    }
+
+    invariant beats_all(schedule, conflict, best, index, direction, size - 1)
 
     minutes = if direction is :earlier { -size } else { size }
     for through in 0..departure.movable_stops(procession) {
       invariant is_best_so_far(schedule, conflict, best, shortest)
+      invariant if best is some(offer) {
+        offer.index == index and 0 < signed(direction, offer.minutes) <= size
+      }
+
+      invariant beats_all(schedule, conflict, best, index, direction, size - 1)
+      invariant every tried in 0..through { beats(schedule, conflict, best, index, minutes, tried) }
 
       changed = departure.shifted(procession, minutes, through) else continue
       route = passages_of(index, changed, crossings)

@@ -107,3 +107,73 @@ spec fn is_best_so_far(
     and offer.is_safe(schedule.timetable.processions)
     and offer.eases(schedule, conflict)
 }
+
+spec fn signed(direction: Direction, minutes: Int) -> Int {
+  if direction is :earlier { -minutes } else { minutes }
+}
+
+spec fn beats(
+  schedule: Schedule,
+  conflict: Conflict,
+  best: Suggestion?,
+  index: Size,
+  minutes: Shift,
+  through: Size,
+) -> Bool {
+  wait = outcome(schedule, conflict, index, minutes, through) else return true
+  best is some(offer) and offer.goes_like(index, minutes) and offer.is_as_good_as(wait, minutes)
+}
+
+// `best` is as good as any change in this direction, of up to `size` minutes.
+spec fn beats_all(
+  schedule: Schedule,
+  conflict: Conflict,
+  best: Suggestion?,
+  index: Size,
+  direction: Direction,
+  size: Int,
+) -> Bool {
+  every minutes: Shift {
+    every through: Size {
+      if 0 < signed(direction, minutes) <= size {
+        beats(schedule, conflict, best, index, minutes, through)
+      }
+    }
+  }
+}
+
+spec fn has_best(
+  schedule: Schedule,
+  conflict: Conflict,
+  offers: [Suggestion],
+  index: Size,
+  direction: Direction,
+) -> Bool {
+  beats_all(schedule, conflict, none, index, direction, max_minutes) or any offer in offers {
+    beats_all(schedule, conflict, offer, index, direction, max_minutes)
+  }
+}
+
+// Only a conflict's own two processions can shorten its wait.
+proof fn both_ways_are_enough(schedule: Schedule, conflict: Conflict, offers: [Suggestion]) {
+  require schedule.conflicts.has(conflict)
+  require every way: Direction {
+    has_best(schedule, conflict, offers, conflict.holder.procession, way)
+      and has_best(schedule, conflict, offers, conflict.waiter.procession, way)
+  }
+
+  claim every index: Size {
+    every minutes: Shift {
+      every through: Size {
+        if outcome(schedule, conflict, index, minutes, through) is some(wait) {
+          any offer in offers {
+            offer.goes_like(index, minutes) and offer.is_as_good_as(wait, minutes)
+          }
+        }
+      }
+    }
+  } by {
+    prove index == conflict.holder.procession or index == conflict.waiter.procession
+    prove has_best(schedule, conflict, offers, index, if minutes < 0 { :earlier } else { :later })
+  }
+}
