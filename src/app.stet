@@ -1,5 +1,5 @@
 // The state of the interface, and what the coordinator can do to it.
-import ./conflicts { Passage }
+import ./conflicts { Conflict, Passage }
 import ./form { Field, Form }
 import ./procession { Problem, Procession, Stop, is_safe_change }
 import ./schedule { Schedule }
@@ -18,25 +18,35 @@ pub type Notice = done(Text) | refused(Text)
 // Undo and redo go to where the change was made, so that their effect can be seen.
 pub data Version { timetable: Timetable, procession: Size, stop: Size }
 
+pub data Offers { conflict: Conflict, changes: List<Suggestion> }
+
 // The state is copied for every key, so its large parts are shared.
-pub data App {
-  schedule: Frozen<Schedule>,
-  screen: Screen = :routes,
+pub type App {
+  pub readonly schedule: Frozen<Schedule>,
+  pub screen: Screen = :routes,
   // What's selected in each list, or 0 if the list is empty.
-  procession: Size = 0,
-  stop: Size = 0,
-  conflict: Size = 0,
-  offer: Size = 0,
+  pub procession: Size = 0,
+  pub stop: Size = 0,
+  pub conflict: Size = 0,
+  pub offer: Size = 0,
   // At most one of these three dialogs is open, and the timetable stays as it is meanwhile.
-  offers: List<Suggestion>? = none,
-  form: Form? = none,
-  is_confirming_removal: Bool = false,
+  pub readonly offers: Offers? = none,
+  pub form: Form? = none,
+  pub is_confirming_removal: Bool = false,
   // Shown until the next key.
-  notice: Notice? = none,
+  pub notice: Notice? = none,
   // Shown until a save succeeds.
-  save_failure: Text? = none,
-  undo_stack: List<Frozen<Version>> = [],
+  pub save_failure: Text? = none,
+  pub readonly undo_stack: List<Frozen<Version>> = [],
   redo_stack: List<Frozen<Version>> = [],
+}
+  // What's on offer is right for the timetable as it stands now.
+  claim if @offers is some(offers) { are_current(offers, @schedule) }
+
+spec fn are_current(offers: Offers, schedule: Schedule) -> Bool {
+  schedule.conflicts.has(offers.conflict) and every offer in offers.changes {
+    offer.is_safe(schedule.timetable.processions) and offer.eases(schedule, offers.conflict)
+  }
 }
 
 pub fn App.new(take timetable: Timetable) -> App {
@@ -80,6 +90,7 @@ fn App.version(self, procession: Size, stop: Size) -> Frozen<Version> {
 }
 
 fn App.restore(edit self, version: Version) {
+  @offers = none
   @schedule = Frozen.of(Schedule.new(version.timetable))
   @procession = min(version.procession, max(@processions().size - 1, 0))
   @stop = version.stop
@@ -162,13 +173,30 @@ pub fn App.go_to(edit self, passage: Passage) {
 }
 
 pub fn App.ask_for_offers(edit self) {
-  @offers = suggestions.for_conflict(@schedule, @schedule.conflicts[@conflict])
+  claim @offers is some(offers)
+    and offers.conflict == @schedule.conflicts[@conflict]
+    and offers.changes == suggestions.for_conflict(@schedule, offers.conflict)
+
+  conflict = @schedule.conflicts[@conflict]
+  @offers = Offers { conflict, changes: suggestions.for_conflict(@schedule, conflict) }
   @offer = 0
 }
 
-pub fn App.accept(edit self, offer: Suggestion) {
-  (@offers, @procession, @stop) = (none, offer.index, 0)
+pub fn App.close_offers(edit self) { @offers = none }
+
+// Applies the selected offer.
+pub fn App.accept(edit self) {
+  spec before = old @schedule.value
+  claim if old @offers is some(offers) {
+    is_safe_retiming(before.timetable, @schedule.timetable, offers.changes[old @offer].index)
+      and offers.changes[old @offer].is_carried_out(before, @schedule, offers.conflict)
+  }
+
+  offers = @offers.take() else panic("nothing is on offer")
+  offer = offers.changes[@offer]
+  (@procession, @stop) = (offer.index, 0)
   @reroute(_ => offer.changed)
+  proof suggestions.keeps_its_promise(before, @schedule, offers.conflict, offer)
   @notice = :done("{offer.summary()}. Press u to undo.")
 }
 

@@ -44,6 +44,16 @@ pub spec fn Conflict.is_between(self, a: Passage, b: Passage) -> Bool {
   (@holder == a and @waiter == b) or (@holder == b and @waiter == a)
 }
 
+// Both are between the same two stops of the same routes, whatever their times.
+pub spec fn Conflict.has_stops_of(self, other: Conflict) -> Bool {
+  (@holder.has_stop_of(other.holder) and @waiter.has_stop_of(other.waiter))
+    or (@holder.has_stop_of(other.waiter) and @waiter.has_stop_of(other.holder))
+}
+
+pub spec fn Passage.has_stop_of(self, other: Passage) -> Bool {
+  @procession == other.procession and @stop == other.stop
+}
+
 pub fn between(a: Passage, b: Passage) -> Conflict? {
   claim (result is not none) == collide(a, b)
   claim if result is some(found) { found.is_between(a, b) and found.is_real() }

@@ -1,6 +1,6 @@
 // The day's conflicts, and the departure changes that are offered for each.
 import extra/term_ui as ui
-import ./app { App }
+import ./app { App, Offers }
 import ./clock
 import ./conflicts { Conflict }
 import ./departure
@@ -57,7 +57,7 @@ pub fn show(edit app: App) {
   if ui.is_pressed(:enter) { app.ask_for_offers() }
   if ui.is_pressed(:char('w')) { app.go_to(conflict.waiter) }
   if ui.is_pressed(:char('b')) { app.go_to(conflict.holder) }
-  offers_dialog(edit app, conflict)
+  offers_dialog(edit app)
 }
 
 fn cell(schedule: Schedule, conflict: Conflict, column: Size) -> Text {
@@ -70,8 +70,8 @@ fn cell(schedule: Schedule, conflict: Conflict, column: Size) -> Text {
   }
 }
 
-fn offers_dialog(edit app: App, conflict: Conflict) {
-  offers = app.offers else return
+fn offers_dialog(edit app: App) {
+  Offers { conflict, changes: offers } = copy app.offers else return
   schedule = app.schedule
   ui.dialog(
     "offers",
@@ -92,10 +92,10 @@ fn offers_dialog(edit app: App, conflict: Conflict) {
         )
         ui.text(new_times(schedule, offers[app.offer]))
         ui.label("Enter apply   ↑↓ choose   Esc close", style: styles.muted)
-        if ui.is_pressed(:enter) { app.accept(offers[app.offer]) }
+        if ui.is_pressed(:enter) { app.accept() }
       }
 
-      if ui.is_pressed(:escape) { app.offers = none }
+      if ui.is_pressed(:escape) { app.close_offers() }
     },
   )
 }

@@ -1,4 +1,4 @@
-import ./builders { heads, stop, timetable_of, walking }
+import ./builders { Sketch, heads, sketched, stop, timetable_of, walking }
 import ./driver { Driver, down, escape }
 import ./file_format
 import ./procession
@@ -50,4 +50,44 @@ test "an offer for a long route fits on the screen" {
   screen = driver.press("2\r" + down)
   expect screen.contains("La Paz leaves 1 min earlier: no wait")
   expect screen.contains("and 21 more landmarks") and screen.contains("Enter apply")
+}
+
+test "the offer that's applied is the one that was chosen" {
+  var driver = Driver.new(timetable_of([
+    walking("La Paz", 1000, [stop("Alfalfa", "20:00")]),
+    walking("La Cena", 100, [stop("Alfalfa", "20:07")]),
+  ]))
+  (choice, expected) = each(("", "20:00 20:10"), (down, "19:57 20:07"))
+  _ = driver.press("2\r{choice}\r")
+  expect driver.app.processions().map(procession => heads(procession)).join(" ") == expected
+}
+
+test "no other key changes the timetable while offers are open" {
+  var driver = Driver.example()
+  _ = driver.press(down + "++u2\r")
+  before = driver.app.schedule.timetable
+  expect driver.press(each("u", "r", "1+", "w-", "1d", "1Dy")).contains("Enter apply")
+  expect driver.app.schedule.timetable == before
+}
+
+table Action | keys: Str {
+  later      | "1+"
+  earlier    | "1-"
+  next_stop  | "1\x1b[B"
+  next_route | "1\x1b[C"
+  next_wait  | "2\x1b[B"
+  take_offer | "2\r\r\x1b"
+}
+
+type Actions = List<Action> where it.size <= 16
+
+fn fixed_times(timetable: Timetable) -> List<List<procession.Stop>> {
+  timetable.processions.map(procession => procession.stops.filter(stop => stop.is_fixed))
+}
+
+test "no run of +, - and offers moves a fixed time" (a: Sketch, b: Sketch, actions: Actions) {
+  timetable = sketched([a, b])
+  var driver = Driver.new(timetable)
+  for action in actions { _ = driver.press(action.keys) }
+  expect fixed_times(driver.app.schedule.timetable) == fixed_times(timetable)
 }

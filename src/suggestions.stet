@@ -1,9 +1,10 @@
 // Looks for small departure changes that would ease a conflict.
-import ./conflicts { Conflict, Passage, Span, wait_between, waiting_time }
+import ./conflicts { Conflict, Passage, Span, is_listed, wait_between, waiting_time }
 import ./departure { Shift, max_minutes }
 import ./procession { Procession, is_safe_change }
 import ./schedule { Schedule, is_on, is_route_of, passages_of }
 import ./tail
+import ./timetable { name_key }
 
 part proofs/suggestions
 
@@ -26,6 +27,7 @@ pub spec fn Suggestion.is_safe(self, processions: [Procession]) -> Bool {
     and is_safe_change(processions[@index], @changed)
     and not @changed.stops.is_empty()
     and @changed.stops[0].head == processions[@index].stops[0].head + @minutes
+    and departure.is_shift(processions[@index], @changed, @minutes, through: 0)
 }
 
 // The wait between two passages, if the procession at `index` were replaced by `changed`.
@@ -55,6 +57,24 @@ pub spec fn Suggestion.eases(self, schedule: Schedule, conflict: Conflict) -> Bo
   @wait_left == wait_if(@index, @changed, conflict.holder, conflict.waiter)
     and @wait_left < conflict.wait()
     and is_harmless(schedule, @index, @changed)
+}
+
+// What the coordinator sees once the offer is applied. The departure has moved as it said, its
+// conflict is gone or is down to the wait that it said, and no conflict is new or longer.
+pub spec fn Suggestion.is_carried_out(
+  self,
+  before: Schedule,
+  after: Schedule,
+  conflict: Conflict,
+) -> Bool {
+  @is_safe(before.timetable.processions)
+    and after.timetable.processions.get(@index) == @changed
+    and @wait_left < conflict.wait()
+    and (@wait_left == 0 or any now in after.conflicts { now.has_stops_of(conflict) })
+    and every now in after.conflicts {
+      (not now.has_stops_of(conflict) or now.wait() == @wait_left)
+        and any was in before.conflicts { now.has_stops_of(was) and now.wait() <= was.wait() }
+    }
 }
 
 // The wait that this change of departure would leave, or none if it's impossible, doesn't shorten

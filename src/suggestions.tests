@@ -50,6 +50,14 @@ test "a change stops short of a new conflict, or goes past it" {
   expect offers([la_paz(), la_cena(), short]) == [("La Cena", 9, 0)]
 }
 
+test "a change is of 20 minutes at most" {
+  // La Paz holds its door until 20:40.
+  long = walking("La Paz", 4000, [fixed(stop("Porvenir", "20:00"))])
+  for (head, expected) in [("20:20", ("La Cena", 20, 0)), ("20:19", ("La Cena", 20, 1))] {
+    expect offers([long, walking("La Cena", 400, [stop("Porvenir", head)])])[0] == expected
+  }
+}
+
 test "nothing is offered once both are past a fixed time" {
   other = walking("La Cena", 200, [
     stop("Terceros", "19:00"),

@@ -177,3 +177,111 @@ proof fn both_ways_are_enough(schedule: Schedule, conflict: Conflict, offers: [S
     prove has_best(schedule, conflict, offers, index, if minutes < 0 { :earlier } else { :later })
   }
 }
+
+// `after` was worked out afresh, once the procession at `index` had been replaced by `changed`.
+spec fn is_applied(before: Schedule, after: Schedule, index: Int, changed: Procession) -> Bool {
+  processions = before.timetable.processions
+  0 <= index < processions.size
+    and is_safe_change(processions[index], changed)
+    and after.timetable.processions == processions.with_item_at(index, changed)
+}
+
+// The passage that a schedule has for the same stop.
+spec fn counterpart(schedule: Schedule, passage: Passage) -> Passage {
+  route = schedule.routes.get(passage.procession) else return passage
+  route.get(passage.stop) else passage
+}
+
+proof fn times_are_as_foreseen(
+  before: Schedule,
+  after: Schedule,
+  index: Int,
+  changed: Procession,
+  was: Passage,
+  now: Passage,
+) {
+  require is_applied(before, after, index, changed)
+  require is_on(before.routes, was), is_on(after.routes, now), was.has_stop_of(now)
+  claim now.span() == span_if(index, changed, was)
+  claim name_key(after.crossings[now.crossing].name)
+    == name_key(before.crossings[was.crossing].name)
+
+  prove after.timetable.processions[now.procession].stops[now.stop].landmark
+    == before.timetable.processions[was.procession].stops[was.stop].landmark
+}
+
+proof fn wait_is_as_foreseen(
+  before: Schedule,
+  after: Schedule,
+  index: Int,
+  changed: Procession,
+  a: Passage,
+  b: Passage,
+) {
+  require is_applied(before, after, index, changed),
+    is_on(before.routes, a),
+    is_on(before.routes, b)
+
+  spec new_a = counterpart(after, a)
+  spec new_b = counterpart(after, b)
+  claim is_on(after.routes, new_a)
+    and is_on(after.routes, new_b)
+    and a.has_stop_of(new_a)
+    and b.has_stop_of(new_b)
+  claim wait_between(new_a, new_b) == wait_if(index, changed, a, b)
+
+  times_are_as_foreseen(before, after, index, changed, a, new_a)
+  times_are_as_foreseen(before, after, index, changed, b, new_b)
+  prove (new_a.crossing == new_b.crossing) == (a.crossing == b.crossing)
+}
+
+proof fn was_there_before(
+  before: Schedule,
+  after: Schedule,
+  conflict: Conflict,
+  offer: Suggestion,
+  now: Conflict,
+) {
+  require is_applied(before, after, offer.index, offer.changed), offer.eases(before, conflict)
+  require before.conflicts.has(conflict), after.conflicts.has(now)
+  claim not now.has_stops_of(conflict) or now.wait() == offer.wait_left
+  claim any was in before.conflicts { now.has_stops_of(was) and now.wait() <= was.wait() }
+
+  a = counterpart(before, now.holder)
+  b = counterpart(before, now.waiter)
+  prove is_on(before.routes, a)
+    and a.has_stop_of(now.holder)
+    and is_on(before.routes, b)
+    and b.has_stop_of(now.waiter)
+    and a != b
+  wait_is_as_foreseen(before, after, offer.index, offer.changed, a, b)
+  prove now.wait() == wait_if(offer.index, offer.changed, a, b)
+  prove 0 < now.wait() <= wait_between(a, b)
+  prove is_listed(before.conflicts, a, b)
+}
+
+pub proof fn keeps_its_promise(
+  before: Schedule,
+  after: Schedule,
+  conflict: Conflict,
+  offer: Suggestion,
+) {
+  require is_applied(before, after, offer.index, offer.changed), before.conflicts.has(conflict)
+  require offer.is_safe(before.timetable.processions), offer.eases(before, conflict)
+  claim offer.is_carried_out(before, after, conflict)
+
+  prove every now in after.conflicts {
+    (not now.has_stops_of(conflict) or now.wait() == offer.wait_left)
+      and any was in before.conflicts { now.has_stops_of(was) and now.wait() <= was.wait() }
+  } by {
+    was_there_before(before, after, conflict, offer, now)
+  }
+
+  wait_is_as_foreseen(before, after, offer.index, offer.changed, conflict.holder, conflict.waiter)
+  prove offer.wait_left == 0
+    or is_listed(
+      after.conflicts,
+      counterpart(after, conflict.holder),
+      counterpart(after, conflict.waiter),
+    )
+}
