@@ -42,6 +42,22 @@ pub type App {
 }
   // What's on offer is right for the timetable as it stands now.
   claim if @offers is some(offers) { are_current(offers, @schedule) }
+  // Whatever a key does, the timetable from before it, and each earlier one, can be got back.
+  claim every method except [restore] {
+    history(old @undo_stack, old @schedule.timetable, [])
+      .is_prefix_of(history(@undo_stack, @schedule.timetable, @redo_stack))
+  }
+
+// The timetables that undo and redo step through, oldest first.
+spec fn history(
+  past: [Frozen<Version>],
+  present: Timetable,
+  future: [Frozen<Version>],
+) -> [Timetable] {
+  past.map(version => version.timetable)
+    + [present]
+    + future.map(version => version.timetable).reversed()
+}
 
 spec fn are_current(offers: Offers, schedule: Schedule) -> Bool {
   schedule.conflicts.has(offers.conflict) and every offer in offers.changes {
@@ -73,6 +89,10 @@ pub fn App.change(edit self, take timetable: Timetable) {
 }
 
 pub fn App.undo(edit self) {
+  claim history(@undo_stack, @schedule.timetable, @redo_stack)
+    == old history(@undo_stack, @schedule.timetable, @redo_stack)
+  claim @undo_stack.size == max(old @undo_stack.size - 1, 0)
+
   earlier = @undo_stack.pop() else return @refuse("There's nothing to undo.")
   @redo_stack.push(@version(earlier.procession, earlier.stop))
   @restore(earlier.value)
@@ -80,6 +100,10 @@ pub fn App.undo(edit self) {
 }
 
 pub fn App.redo(edit self) {
+  claim history(@undo_stack, @schedule.timetable, @redo_stack)
+    == old history(@undo_stack, @schedule.timetable, @redo_stack)
+  claim @redo_stack.size == max(old @redo_stack.size - 1, 0)
+
   later = @redo_stack.pop() else return @refuse("There's nothing to redo.")
   @undo_stack.push(@version(later.procession, later.stop))
   @restore(later.value)
