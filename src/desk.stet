@@ -31,6 +31,9 @@ fn Desk.is_saved(self) -> Bool { @storage.holds(@app.schedule.timetable) }
 
 // Saves any changes. If that fails, the app has the reason.
 pub fn Desk.save(edit self, path: Path) {
+  claim @app.schedule.timetable == old @app.schedule.timetable
+  claim @app.save_failure is not none or @is_saved()
+
   @app.save_failure = none
   if @is_saved() { return }
 

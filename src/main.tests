@@ -98,6 +98,24 @@ test "a change in the last moment is saved, however the program is stopped" with
   })
 }
 
+test "a crash or a failing disk during a save leaves the old timetable or the new" with scenarios {
+  with_example(() => {
+    app = open("day.json")
+    exit_code = simulate(() => {
+      app.type_text("t\x15Holy Monday\rq")
+      app.wait_for_exit(60s)
+    })
+
+    saved = file_format.decode(read_file("day.json") else "")
+    expect saved.processions == file_format.example().processions
+    expect saved.title == "Holy Monday" or (saved == file_format.example() and exit_code != 0)
+
+    // Nothing that it left behind keeps the next run from saving.
+    retitle(open("day.json"), "Holy Tuesday")
+    expect becomes_true(5s, () => saved_title("day.json") == "Holy Tuesday")
+  })
+}
+
 test "looking at a file doesn't rewrite it" with scenarios {
   with_example(() => {
     app = open("day.json")
@@ -147,6 +165,22 @@ test "of two copies that save at once, one is told, and can choose either versio
     press(second.0, "L", first.1)
     press(second.0, "u", second.1)
     expect becomes_true(1s, () => saved_title("day.json") == second.1)
+  })
+}
+
+test "L doesn't load the file from under an open dialog" with scenarios {
+  (dialog, shown) = each(("n", "New brotherhood"), ("D", "y remove"), ("2\r", "Enter apply"))
+  with_example(() => {
+    app = open("day.json")
+    write_file("day.json", `{"processions": []}`)
+    retitle(app, "Holy Monday")
+    press(app, "", "NOT SAVED")
+    press(app, dialog, shown)
+    app.type_text("L")
+    expect not becomes_true(1s, () => not screen(app).contains("Holy Monday"))
+    press(app, "\x1b", "Holy Monday")
+    expect becomes_true(1s, () => not screen(app).contains(shown))
+    press(app, "L", "Loaded the file")
   })
 }
 

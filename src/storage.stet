@@ -9,6 +9,7 @@ const longest_wait = 2s
 // What this program knows about the file. A save that fails may still have reached the disk, so the
 // file could hold any of these versions without anyone else having touched it.
 pub type Storage { may_hold: List<Frozen<Timetable>> }
+  claim not @may_hold.is_empty()
 
 pub data ChangedElsewhere {}
 
@@ -24,6 +25,14 @@ pub fn Storage.holds(self, timetable: Timetable) -> Bool {
 }
 
 pub fn Storage.save(edit self, path: Path, timetable: Timetable) {
+  claim never uses files except [io.update]
+  claim if succeeds { io.update returned _ and @holds(timetable) }
+
+  // A save that fails isn't taken for one that succeeded, or for one that changed nothing.
+  claim if fails {
+    @holds(timetable) == old @holds(timetable) and @knows(timetable)
+  }
+
   if not @knows(timetable) { @may_hold.push(Frozen.of(timetable)) }
   io.update(path, wait: longest_wait, contents => {
     if contents is some(bytes) and not @knows(file_format.decode(bytes)) {
