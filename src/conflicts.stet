@@ -140,10 +140,6 @@ pub fn find_all(passages: [Passage]) -> List<Conflict> {
 
   var found = List<Conflict>()
   for j in 0..passages.size {
-    invariant every listed in found {
-      passages[..j].has(listed.holder) and passages[..j].has(listed.waiter)
-    }
-
     for i in 0..j {
       invariant covers(found, passages[..j])
       invariant every k in 0..i {

@@ -60,15 +60,12 @@ pub fn shifted(procession: Procession, minutes: Shift, through: Size) -> Process
   movable = movable_stops(procession)
   var stops = procession.stops
   for i in 0..movable {
-    invariant every k in 0..i { stops[k].head == eased_head(procession, minutes, through, k) }
-
     shift = if i <= through or movable == stops.size {
       minutes
     } else {
       try eased(procession, minutes, through, i)
     }
 
-    prove stops[i].head + shift == eased_head(procession, minutes, through, i)
     stops[i].head = try Time.of(stops[i].head + shift)
   }
 

@@ -139,10 +139,6 @@ pub fn for_conflict(schedule: Schedule, conflict: Conflict) -> List<Suggestion> 
     }
 
     for tried, direction in Direction.all {
-      invariant every earlier in involved[..done] {
-        every way: Direction { has_best(schedule, conflict, offers, earlier, way) }
-      }
-
       invariant every way in Direction.all[..tried] {
         has_best(schedule, conflict, offers, index, way)
       }
@@ -175,13 +171,6 @@ fn best_change(
   crossings = schedule.routes[index].map(passage => passage.crossing)
   var best: Suggestion? = none, shortest = conflict.wait()
   for size in 1..max_minutes + 1 {
-    invariant is_best_so_far(schedule, conflict, best, shortest)
-    invariant if best is some(offer) {
-      offer.index == index and 0 < signed(direction, offer.minutes) < size
-    }
-
-    invariant beats_all(schedule, conflict, best, index, direction, size - 1)
-
     minutes = if direction is :earlier { -size } else { size }
     for through in 0..departure.movable_stops(procession) {
       invariant is_best_so_far(schedule, conflict, best, shortest)

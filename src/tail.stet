@@ -134,15 +134,13 @@ fn when_way_is_clear(procession: Procession, index: Size) -> Int {
   var narrowest = stops[index].abreast
   var clear = stops[index].head + filing_time(yet_to_pass, narrowest, pace)
 
-  prove every time: Int {
-    if time < clear { not has_filed_through(procession, index, index, time) }
-  }
-
   // Follow the cross until the streets behind it hold everyone.
   spec everyone = yet_to_pass
   for next in index + 1..stops.size {
     invariant 0 < yet_to_pass == everyone - room_between(stops, index, next - 1)
     invariant every passed in 0..next { stops[passed].head <= stops[next - 1].head }
+
+    // `narrowest` is the least width so far, and `clear` the first minute that's late enough.
     invariant every gap in index..next { narrowest <= stops[gap].abreast }
     invariant any gap in index..next { narrowest == stops[gap].abreast }
     invariant every time: Int {

@@ -69,7 +69,6 @@ proof fn easing_is_enough(before: Procession, after: Procession, minutes: Int, t
     prove every at in 0..before.stops.size {
       0 <= eased_head(before, minutes, through, at) < 48 * 60
     } by {
-      eased_in_order(before, minutes, through, 0, at)
       eased_in_order(before, minutes, through, at, before.stops.size - 1)
     }
   }

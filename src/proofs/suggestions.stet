@@ -19,13 +19,6 @@ proof fn moved_waits(schedule: Schedule, index: Int, changed: Procession, route:
       }
     }
   }
-
-  prove every a: Passage {
-    if is_on(schedule.routes, a) {
-      moved(a, route).crossing == a.crossing
-        and moved(a, route).span() == span_if(index, changed, a)
-    }
-  }
 }
 
 // What `lengthens_a_wait` looks for at each of a route's new passages.
@@ -92,7 +85,6 @@ proof fn no_worse(
   claim wait_if(index, changed, ours, other) <= wait_between(ours, other)
 
   moved_waits(schedule, index, changed, route)
-  prove moved(ours, route) == route[ours.stop]
   prove schedule.crossings[ours.crossing].passages.has(other)
 }
 
@@ -172,9 +164,6 @@ proof fn both_ways_are_enough(schedule: Schedule, conflict: Conflict, offers: [S
         }
       }
     }
-  } by {
-    prove index == conflict.holder.procession or index == conflict.waiter.procession
-    prove has_best(schedule, conflict, offers, index, if minutes < 0 { :earlier } else { :later })
   }
 }
 
@@ -205,9 +194,6 @@ proof fn times_are_as_foreseen(
   claim now.span() == span_if(index, changed, was)
   claim name_key(after.crossings[now.crossing].name)
     == name_key(before.crossings[was.crossing].name)
-
-  prove after.timetable.processions[now.procession].stops[now.stop].landmark
-    == before.timetable.processions[was.procession].stops[was.stop].landmark
 }
 
 proof fn wait_is_as_foreseen(
