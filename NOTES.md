@@ -21,11 +21,12 @@
 - The first cross to arrive holds a crossing. In a tie, the procession that clears sooner holds it.
 - A route that loops into its own tail is a conflict too.
 - Conflicts are looked for only at landmarks, so give routes that share a street a landmark in it. Each is measured against the timetable as written, and a wait isn't carried on to later stops.
-- Names that differ only in case, accents or spacing are the same landmark, or the same brotherhood. Two brotherhoods can't share a name.
+- Names that differ only in case, accents or spacing, such as "Sta. Cruz" and "sta.cruz", are the same landmark, or the same brotherhood. Two brotherhoods can't share a name.
 - Times that are out of order, or that need more than the stated pace, are refused, whether they're typed or in a file. So is a street of no length.
 - A typed time goes on the day that puts it within twelve hours of the stop before. A new departure from 00:00 to 05:59 is after midnight, and an edited one stays within twelve hours of where it was. `+0` or `+1` after a time overrides this. In a file, a time with no `+1` is on the day itself.
 - A landmark that's added between two others divides their street. Deleting one joins its two streets, at the narrower width.
 - A fixed time can still be changed in its form, but not by `+` or `-`.
+- A suggested change stays the same minutes off the old times as far as some landmark, and from there eases back to the first fixed time. A late start is made up in proportion to the minutes that each street has to spare, and an early one is spent in proportion to the minutes that each takes. Each such landmark is tried, but no other way of easing back.
 - For each of a conflict's two processions, the best earlier and the best later departure are offered: the one that leaves the shortest wait, and then the smallest. An offer may only shorten the wait. With no fixed time, the whole route moves.
 - Undo goes back to when the program was started.
 - A file that's invalid, or that someone else has changed, is never overwritten. The screen says NOT SAVED, and `L` loads the other version. Work that's still unsaved at the end is printed on the terminal, with exit code 1.

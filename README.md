@@ -37,16 +37,21 @@ The cross keeps to its times. Everyone else follows as closely as they can, but 
 
 ## What's proved, and what's tested
 
-Proved:
-- A suggested change moves the departure by the minutes that it says, 20 at most. It leaves every fixed time, and all but the times, as they were.
-- Every route, whether typed, loaded or suggested, has its times in order and needs no more than its stated pace. That's checked whenever a route is made, and the proof shows that the check is exact and can't be skipped.
-- A clock time that's less than twelve hours from the time it's read against is put on the right side of midnight. Parsing and printing times, and choosing the time to read against, are only tested.
-- A tail clears after its head arrives, and not before everyone could have walked up at that street's width and the stated pace. If the streets up to a later landmark can't hold everyone, it clears only after the cross has reached that landmark. It never has to exceed the pace.
-- Given the head and tail times at each crossing, any two passages that share a minute are listed as a conflict, and whoever is said to wait does arrive at an occupied crossing. Matching landmarks by name, and gathering those times, are only tested.
+### Proved
+The proofs are about calls that return. Only working out a procession's tails and shifting its departure are also proved never to panic or hang.
 
-Only tested:
-- The exact minute at which a tail clears, against a simulation that walks every participant through the streets.
-- That suggestions are found when they should be, shorten their wait and lengthen no other.
-- The screens, forms, undo and itineraries.
-- Saving, including a failing or full disk, a kill and two copies at once.
-- Speed: with 70 brotherhoods of 60 landmarks each, a key takes about a twentieth of a second at most.
+- **Tails.** A tail clears in the first minute by which the cross has made room for everyone, they've had time to file through each narrow street ahead, and the last of them has walked from the landmark before at the stated pace. So it's neither too early nor too late for those limits. That they describe a real crowd is only tested, against a simulation that walks every participant through the streets, at five row spacings.
+- **Conflicts.** Every stop has its own head and tail, and one landmark is one crossing. Two stops are a conflict exactly when they're at the same landmark and each cross arrives before the other's tail has cleared. Each conflict is listed once, with the right one waiting for the right number of minutes, and no stop is in conflict with itself. Looking up a stop's conflicts, as the screens and itineraries do, finds just those. Which spellings count as the same landmark is only tested.
+- **Offers are safe.** Applying one moves a departure by the minutes that it says, 20 at most. Nothing else changes but that route's times before its first fixed one, and no street needs more than the stated pace. Afterwards the conflict is gone, or is down to the shorter wait that was promised, and no conflict is new or longer. An offer can't outlast the timetable that it was worked out for.
+- **Offers are found.** The changes that are tried are those in NOTES.md: each whole minute up to 20, earlier or later, kept up as far as each landmark before the first fixed time. One is ruled out as impossible only if the pace or the ends of the two days rule it out. If any would shorten the wait and lengthen no other, one that's as good is offered, for that brotherhood and in that direction, and the best comes first. Other ways to spread the minutes over a route aren't tried, so a change by hand may still help when nothing is offered.
+- **`+` and `-`** never move a fixed time, exceed the pace or change another route.
+- **Routes.** Every route, whether typed, loaded or suggested, has its times in order and needs no more than its stated pace. That's checked whenever a route is made, and the proof shows that the check is exact and can't be skipped.
+- **Midnight.** A clock time that's less than twelve hours from the time it's read against is put on the right side of midnight. Parsing and printing times, and choosing the time to read against, are only tested.
+- **Undo.** After any change, undo leads back through the timetable from before it and every earlier one. Undo and redo each move one step, and lose no version.
+- **Saving.** A save that fails isn't taken for a success: after each try, the timetable is recorded as saved or there's a failure to show. What reaches the disk is only tested.
+
+### Only tested
+- The screens, forms and itineraries: that each key does its job, and that what's drawn and printed is what was worked out.
+- Adding and deleting landmarks, and fixing a cathedral time as it's entered.
+- Reading and writing the file, and never overwriting someone else's. That includes a full disk, two copies at once, and a kill, a power cut or a failing disk in the middle of a save.
+- A day of 70 brotherhoods with 60 landmarks each. A key then took about a twentieth of a second, though no test fails if it gets slower.
