@@ -46,6 +46,14 @@ test "a landmark that's deleted by mistake comes back" {
   expect driver.press(right + "r").contains("Campana 700 2")
 }
 
+test "a wrong key after looking back with undo doesn't lose what was undone" {
+  var driver = Driver.new(Timetable.new())
+  _ = driver.press("nEl Silencio\r1200\r40\raSan Antonio\r23:40\r2\raCampana\r00:10\r450\r2\r")
+  entered = driver.app.schedule.timetable
+  _ = driver.press(each("uf", "u+", "uuux") + "uu")
+  expect driver.app.schedule.timetable == entered
+}
+
 test "a brotherhood is removed only after y" {
   var driver = Driver.example()
   expect driver.press(left + "D" + escape).contains("[El Amor]")
