@@ -42,9 +42,9 @@ pub type App {
 }
   // What's on offer is right for the timetable as it stands now.
   claim if @offers is some(offers) { are_current(offers, @schedule) }
-  // Whatever a key does, the timetable from before it, and each earlier one, can be got back.
+  // Whatever a key does, every timetable that undo or redo could get back before it still can be.
   claim every method except [restore] {
-    history(old @undo_stack, old @schedule.timetable, [])
+    history(old @undo_stack, old @schedule.timetable, old @redo_stack)
       .is_prefix_of(history(@undo_stack, @schedule.timetable, @redo_stack))
   }
 
