@@ -28,6 +28,6 @@
 - A fixed time can still be changed in its form, but not by `+` or `-`.
 - A suggested change stays the same minutes off the old times as far as some landmark, and from there eases back to the first fixed time. A late start is made up in proportion to the minutes that each street has to spare, and an early one is spent in proportion to the minutes that each takes. Each such landmark is tried, but no other way of easing back.
 - For each of a conflict's two processions, the best earlier and the best later departure are offered: the one that leaves the shortest wait, and then the smallest. An offer may only shorten the wait. With no fixed time, the whole route moves.
-- Undo goes back to when the program was started.
+- Undo goes back to when the program was started. A change that's made after undoing doesn't drop what was undone: `u` takes back the change, and `u` again brings back all that had been undone.
 - A file that's invalid, or that someone else has changed, is never overwritten. The screen says NOT SAVED, and `L` loads the other version. Work that's still unsaved at the end is printed on the terminal, with exit code 1.
 - Numbers are limited only far beyond real use: 1,000,000 participants, 100 abreast, 100 m between rows, 1,000 m a minute and 1,000 km for a street.

@@ -47,7 +47,7 @@ The proofs are about calls that return. Only working out a procession's tails an
 - **`+` and `-`** never move a fixed time, exceed the pace or change another route.
 - **Routes.** Every route, whether typed, loaded or suggested, has its times in order and needs no more than its stated pace. That's checked whenever a route is made, and the proof shows that the check is exact and can't be skipped.
 - **Midnight.** A clock time that's less than twelve hours from the time it's read against is put on the right side of midnight. Parsing and printing times, and choosing the time to read against, are only tested.
-- **Undo.** After any change, undo leads back through the timetable from before it and every earlier one. Undo and redo each move one step, and lose no version.
+- **Undo.** Until you quit, no key loses a version of the timetable. After any change, undo leads back through every one, even those that had been undone. Undo and redo each move one step.
 - **Saving.** A save that fails isn't taken for a success: after each try, the timetable is recorded as saved or there's a failure to show. What reaches the disk is only tested.
 
 ### Only tested

@@ -83,8 +83,16 @@ pub fn App.change(edit self, take timetable: Timetable) {
   claim @schedule.timetable == old timetable
 
   if timetable == @schedule.timetable { return }
-  @undo_stack.push(@version(@procession, @stop))
-  @redo_stack.clear()
+
+  // What had been undone isn't dropped. Undo goes back over this change, and then over the undoing.
+  present = @version(@procession, @stop)
+  @undo_stack.push(present)
+  if not @redo_stack.is_empty() {
+    @undo_stack.append(@redo_stack.reversed())
+    @undo_stack.push(present)
+    @redo_stack.clear()
+  }
+
   @restore(Version { timetable, procession: @procession, stop: @stop })
 }
 

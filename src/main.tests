@@ -165,6 +165,11 @@ test "of two copies that save at once, one is told, and can choose either versio
     press(second.0, "L", first.1)
     press(second.0, "u", second.1)
     expect becomes_true(1s, () => saved_title("day.json") == second.1)
+
+    // The version that was overwritten can still be got back after more work.
+    retitle(second.0, "Wednesday")
+    press(second.0, "uu", first.1)
+    expect becomes_true(1s, () => saved_title("day.json") == first.1)
   })
 }
 
