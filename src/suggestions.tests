@@ -67,6 +67,22 @@ test "nothing is offered once both are past a fixed time" {
   expect offers([la_paz(), other]) == []
 }
 
+test "an offer doesn't hand the wait to the other brotherhood" {
+  // Leaving 20 minutes earlier would take La Cena to the cathedral first, and hold up La Paz there.
+  on_time = walking("La Paz", 4000, [fixed(stop("Catedral", "20:00"))])
+  late = walking("La Cena", 1000, [stop("Terceros", "19:35"), stop("Catedral", "20:05", 600)])
+  expect offers([on_time, late]) == [("La Cena", 20, 15)]
+}
+
+test "an offer doesn't turn another conflict round" {
+  // Leaving 4 minutes earlier would clear Terceros. But at Alfalfa, where La Cena waits for El
+  // Amor, El Amor would then wait for La Cena, which takes 7 minutes to pass.
+  first = walking("La Paz", 4000, [fixed(stop("Terceros", "19:55"))])
+  second = walking("El Amor", 1000, [fixed(stop("Alfalfa", "20:20"))])
+  moving = walking("La Cena", 280, [stop("Terceros", "19:52"), stop("Alfalfa", "20:22", 600)])
+  expect offers([first, second, moving]) == [("La Cena", -9, 0)]
+}
+
 // Each wait, by the two stops that it's between.
 fn waits(schedule: Schedule) -> Map<List<(Size, Size)>, Int> {
   Map.of(schedule.conflicts, conflict => (pair(conflict), conflict.wait()))
