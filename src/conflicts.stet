@@ -44,10 +44,9 @@ pub spec fn Conflict.is_between(self, a: Passage, b: Passage) -> Bool {
   (@holder == a and @waiter == b) or (@holder == b and @waiter == a)
 }
 
-// Both are between the same two stops of the same routes, whatever their times.
+// In both, the same stop of one route waits for the same stop of another, whatever their times.
 pub spec fn Conflict.has_stops_of(self, other: Conflict) -> Bool {
-  (@holder.has_stop_of(other.holder) and @waiter.has_stop_of(other.waiter))
-    or (@holder.has_stop_of(other.waiter) and @waiter.has_stop_of(other.holder))
+  @holder.has_stop_of(other.holder) and @waiter.has_stop_of(other.waiter)
 }
 
 pub spec fn Passage.has_stop_of(self, other: Passage) -> Bool {

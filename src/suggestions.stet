@@ -60,7 +60,8 @@ pub spec fn Suggestion.eases(self, schedule: Schedule, conflict: Conflict) -> Bo
 }
 
 // What the coordinator sees once the offer is applied. The departure has moved as it said, its
-// conflict is gone or is down to the wait that it said, and no conflict is new or longer.
+// conflict is gone or is down to the wait that it said, and whoever is kept waiting was already
+// kept waiting there, by the same procession, for at least as long.
 pub spec fn Suggestion.is_carried_out(
   self,
   before: Schedule,

@@ -83,13 +83,13 @@ test "an offer doesn't turn another conflict round" {
   expect offers([first, second, moving]) == [("La Cena", -9, 0)]
 }
 
-// Each wait, by the two stops that it's between.
+// Each wait, by the stop that holds the crossing and the one that waits for it.
 fn waits(schedule: Schedule) -> Map<List<(Size, Size)>, Int> {
   Map.of(schedule.conflicts, conflict => (pair(conflict), conflict.wait()))
 }
 
 fn pair(conflict: Conflict) -> List<(Size, Size)> {
-  [conflict.holder, conflict.waiter].map(passage => (passage.procession, passage.stop)).sorted()
+  [conflict.holder, conflict.waiter].map(passage => (passage.procession, passage.stop))
 }
 
 test "taking an offer shortens its wait as promised, and lengthens no other" (
