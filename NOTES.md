@@ -2,6 +2,7 @@
 
 ## Open questions about the spec
 - **May a suggestion change anything but the departure?** We assume not. It moves the departure and the times up to the first fixed one. So when both processions are already past a fixed time, the conflict is marked but nothing is offered, and the coordinator moves the times by hand.
+- **May a suggestion hand a wait to the other brotherhood?** We assume not, even if La Paz would wait 10 minutes in place of La Cena's 35. One procession is sent ahead of another only if it would then be clear in time. The alternative is to offer such changes, and say who would wait.
 - **How small is a "small" change?** We take 20 minutes or less, earlier or later.
 - **Does one timetable cover a day or the week?** We take one day, with the night and the day that follow it, so Holy Thursday and the Madrugá share a file. A night on which the clocks change isn't treated specially.
 
@@ -11,14 +12,14 @@
 3. Times after midnight stay in order with the evening they belong to.
 4. A suggested change never moves a fixed time.
 5. A suggested change never asks a procession to walk faster than its stated pace.
-6. A suggested change shortens the wait that it's offered for, and makes no other wait longer.
+6. A suggested change shortens the wait that it's offered for, and makes no other wait longer. It never keeps a procession waiting where it didn't wait before.
 7. What I've entered isn't lost: not by a crash, a full disk, a wrong key or a second copy of the program.
 
 ## Other rules
 - The cross walks each street at an even speed. Once it's home, the rest go in at the speed and width of the last street.
 - A procession's length comes from its participants and its row spacing alone, so allow for floats and bands in those.
 - A tail's time is rounded up to the minute, and a tail that's catching up is given whole minutes for each street. The next cross may arrive in the very minute that's shown as clear.
-- The first cross to arrive holds a crossing. In a tie, the procession that clears sooner holds it.
+- The first cross to arrive holds a crossing. In a tie, the procession that clears sooner holds it, and then the one that's listed first.
 - A route that loops into its own tail is a conflict too.
 - Conflicts are looked for only at landmarks, so give routes that share a street a landmark in it. Each is measured against the timetable as written, and a wait isn't carried on to later stops.
 - Names that differ only in case, accents or spacing, such as "Sta. Cruz" and "sta.cruz", are the same landmark, or the same brotherhood. Two brotherhoods can't share a name.

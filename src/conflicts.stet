@@ -30,14 +30,19 @@ pub spec fn collide(a: Passage, b: Passage) -> Bool {
   }
 }
 
-// The one that arrives first holds the crossing. In a tie, it's the one that clears sooner.
-spec fn Passage.may_hold_before(self, other: Passage) -> Bool {
-  @head <= other.head and (@head < other.head or @tail <= other.tail)
+// The one that arrives first holds the crossing. In a tie, it's the one that clears sooner, and
+// then the one that comes first in the timetable.
+spec fn Span.may_hold_before(self, other: Span) -> Bool {
+  if @head != other.head { return @head < other.head }
+  if @tail != other.tail { return @tail < other.tail }
+  if @procession != other.procession { return @procession < other.procession }
+  @stop <= other.stop
 }
 
 // The waiter does arrive at a crossing that's occupied, by someone who has the right to it.
 pub spec fn Conflict.is_real(self) -> Bool {
-  @holder.occupies(@waiter.crossing, @waiter.head) and @holder.may_hold_before(@waiter)
+  @holder.occupies(@waiter.crossing, @waiter.head)
+    and @holder.span().may_hold_before(@waiter.span())
 }
 
 pub spec fn Conflict.is_between(self, a: Passage, b: Passage) -> Bool {
@@ -57,45 +62,41 @@ pub fn between(a: Passage, b: Passage) -> Conflict? {
   claim (result is not none) == collide(a, b)
   claim if result is some(found) { found.is_between(a, b) and found.is_real() }
 
-  (holder, waiter) = if a.head < b.head or (a.head == b.head and a.tail <= b.tail) {
-    (a, b)
-  } else {
-    (b, a)
-  }
+  if a.crossing != b.crossing { return none }
 
-  if a.crossing != b.crossing or holder.tail <= waiter.head { return none }
+  is_a_first = (a.head, a.tail, a.procession, a.stop) <= (b.head, b.tail, b.procession, b.stop)
+  (holder, waiter) = if is_a_first { (a, b) } else { (b, a) }
+  if holder.tail <= waiter.head { return none }
 
   prove a.occupies(a.crossing, waiter.head) and b.occupies(a.crossing, waiter.head)
   Conflict { holder, waiter }
 }
 
-// A passage's times alone, for claims about times that it might be given.
-pub spec data Span { head: Int, tail: Int }
+// A stop and its times, for claims about times that it might be given.
+pub spec data Span { procession: Int, stop: Int, head: Int, tail: Int }
 
-pub spec fn Passage.span(self) -> Span { Span { head: @head, tail: @tail } }
-
-// How long the later of two crosses waits for the other's tail, if they're bound for one crossing.
-pub spec fn waiting_time(a: Span, b: Span) -> Int {
-  clear = if a.head < b.head {
-    a.tail
-  } else if b.head < a.head {
-    b.tail
-  } else {
-    min(a.tail, b.tail)
-  }
-
-  max(clear - max(a.head, b.head), 0)
+pub spec fn Passage.span(self) -> Span {
+  Span { procession: @procession, stop: @stop, head: @head, tail: @tail }
 }
 
-// How long one of these two has to wait for the other, which is 0 if they don't meet.
-pub fn wait_between(a: Passage, b: Passage) -> Int {
-  claim result == if a.crossing == b.crossing { waiting_time(a.span(), b.span()) } else { 0 }
-  claim if collide(a, b) { result > 0 } else { result == 0 }
-  claim every conflict: Conflict {
-    if conflict.is_between(a, b) and conflict.is_real() { result == conflict.wait() }
-  }
+// How long one cross waits for the other's tail, if they're bound for one crossing.
+pub spec fn waiting_time(waiter: Span, holder: Span) -> Int {
+  if holder.may_hold_before(waiter) { max(holder.tail - waiter.head, 0) } else { 0 }
+}
 
-  if between(a, b) is some(conflict) { conflict.wait() } else { 0 }
+// How long this passage has to wait for the other, which is 0 if they don't meet or it goes first.
+pub fn Passage.wait_for(self, other: Passage) -> Int {
+  claim result == if @crossing == other.crossing { waiting_time(@span(), other.span()) } else { 0 }
+
+  spec waiting = Conflict { holder: other, waiter: self }
+  claim result == if waiting.is_real() { waiting.wait() } else { 0 }
+  claim collide(self, other) == (result > 0 or Conflict { holder: self, waiter: other }.is_real())
+
+  if between(other, self) is some(conflict) and conflict.waiter == self {
+    conflict.wait()
+  } else {
+    0
+  }
 }
 
 pub spec fn is_listed(conflicts: [Conflict], a: Passage, b: Passage) -> Bool {

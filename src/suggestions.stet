@@ -1,5 +1,5 @@
 // Looks for small departure changes that would ease a conflict.
-import ./conflicts { Conflict, Passage, Span, is_listed, wait_between, waiting_time }
+import ./conflicts { Conflict, Passage, Span, is_listed, waiting_time }
 import ./departure { Shift, max_minutes }
 import ./procession { Procession, is_safe_change }
 import ./schedule { Schedule, is_on, is_route_of, passages_of }
@@ -30,7 +30,7 @@ pub spec fn Suggestion.is_safe(self, processions: [Procession]) -> Bool {
     and departure.is_shift(processions[@index], @changed, @minutes, through: 0)
 }
 
-// The wait between two passages, if the procession at `index` were replaced by `changed`.
+// How long `a` would wait for `b`, if the procession at `index` were replaced by `changed`.
 pub spec fn wait_if(index: Int, changed: Procession, a: Passage, b: Passage) -> Int {
   if a.crossing != b.crossing { return 0 }
   waiting_time(span_if(index, changed, a), span_if(index, changed, b))
@@ -38,15 +38,19 @@ pub spec fn wait_if(index: Int, changed: Procession, a: Passage, b: Passage) -> 
 
 spec fn span_if(index: Int, changed: Procession, passage: Passage) -> Span {
   if passage.procession != index or passage.stop >= changed.stops.size { return passage.span() }
-  Span { head: changed.stops[passage.stop].head, tail: tail.clearing_times(changed)[passage.stop] }
+  Span {
+    ..passage.span(),
+    head: changed.stops[passage.stop].head,
+    tail: tail.clearing_times(changed)[passage.stop],
+  }
 }
 
-// No wait anywhere in the timetable would grow, even from nothing.
+// Nobody's wait for anyone would grow, even from nothing.
 pub spec fn is_harmless(schedule: Schedule, index: Int, changed: Procession) -> Bool {
   every a: Passage {
     every b: Passage {
       if is_on(schedule.routes, a) and is_on(schedule.routes, b) and a != b {
-        wait_if(index, changed, a, b) <= wait_between(a, b)
+        wait_if(index, changed, a, b) <= a.wait_for(b)
       }
     }
   }
@@ -54,7 +58,7 @@ pub spec fn is_harmless(schedule: Schedule, index: Int, changed: Procession) -> 
 
 // It would shorten this wait to just what it says, and lengthen no other.
 pub spec fn Suggestion.eases(self, schedule: Schedule, conflict: Conflict) -> Bool {
-  @wait_left == wait_if(@index, @changed, conflict.holder, conflict.waiter)
+  @wait_left == wait_if(@index, @changed, conflict.waiter, conflict.holder)
     and @wait_left < conflict.wait()
     and is_harmless(schedule, @index, @changed)
 }
@@ -91,7 +95,7 @@ spec fn outcome(
   if minutes == 0 or through >= departure.movable_stops(procession) { return none }
 
   changed = try departure.shifted(procession, minutes, through)
-  wait = wait_if(index, changed, conflict.holder, conflict.waiter)
+  wait = wait_if(index, changed, conflict.waiter, conflict.holder)
   if wait < conflict.wait() and is_harmless(schedule, index, changed) { wait } else { none }
 }
 
@@ -184,10 +188,10 @@ fn best_change(
 
       changed = departure.shifted(procession, minutes, through) else continue
       route = passages_of(index, changed, crossings)
-      wait_left = wait_between(moved(conflict.holder, route), moved(conflict.waiter, route))
+      wait_left = moved(conflict.waiter, route).wait_for(moved(conflict.holder, route))
       proof moved_waits(schedule, index, changed, route)
       proof one_route_decides(schedule, index, changed, route)
-      prove wait_left == wait_if(index, changed, conflict.holder, conflict.waiter)
+      prove wait_left == wait_if(index, changed, conflict.waiter, conflict.holder)
       if wait_left < shortest and not lengthens_a_wait(schedule, route) {
         best = Suggestion { index, minutes, changed, wait_left }
         shortest = wait_left
@@ -208,15 +212,17 @@ fn moved(passage: Passage, route: [Passage]) -> Passage {
   }
 }
 
-// A conflict that wasn't there before counts too, as a wait that has grown from 0.
+// A wait that's new counts too, even if it was the other one that waited before.
 fn lengthens_a_wait(schedule: Schedule, route: [Passage]) -> Bool {
   claim result == any new in route { is_worse_off(schedule, route, new) }
 
   route.any(new => {
     before = schedule.routes[new.procession][new.stop]
-    schedule.crossings[new.crossing].passages.any(
-      other => other != before
-        and wait_between(new, moved(other, route)) > wait_between(before, other)
-    )
+    schedule.crossings[new.crossing].passages.any(other => {
+      other_now = moved(other, route)
+      other != before
+        and (new.wait_for(other_now) > before.wait_for(other)
+          or other_now.wait_for(new) > other.wait_for(before))
+    })
   })
 }

@@ -83,6 +83,14 @@ test "an offer doesn't turn another conflict round" {
   expect offers([first, second, moving]) == [("La Cena", -9, 0)]
 }
 
+test "in a dead heat, the one that's listed second waits, and offers keep it that way" {
+  twins = [
+    walking("La Paz", 3000, [stop("Alfalfa", "20:00")]),
+    walking("La Cena", 3000, [stop("Alfalfa", "20:00")]),
+  ]
+  expect offers(twins) == [("La Cena", 20, 10), ("La Paz", -20, 10)]
+}
+
 // Each wait, by the stop that holds the crossing and the one that waits for it.
 fn waits(schedule: Schedule) -> Map<List<(Size, Size)>, Int> {
   Map.of(schedule.conflicts, conflict => (pair(conflict), conflict.wait()))

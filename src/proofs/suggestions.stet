@@ -15,7 +15,7 @@ proof fn moved_waits(schedule: Schedule, index: Int, changed: Procession, route:
   claim every a: Passage {
     every b: Passage {
       if is_on(schedule.routes, a) and is_on(schedule.routes, b) {
-        wait_between(moved(a, route), moved(b, route)) == wait_if(index, changed, a, b)
+        moved(a, route).wait_for(moved(b, route)) == wait_if(index, changed, a, b)
       }
     }
   }
@@ -27,7 +27,9 @@ spec fn is_worse_off(schedule: Schedule, route: List<Passage>, new: Passage) -> 
   before = old_route.get(new.stop) else return false
   crossing = schedule.crossings.get(new.crossing) else return false
   any other in crossing.passages {
-    other != before and wait_between(new, moved(other, route)) > wait_between(before, other)
+    other != before
+      and (new.wait_for(moved(other, route)) > before.wait_for(other)
+        or moved(other, route).wait_for(new) > other.wait_for(before))
   }
 }
 
@@ -55,7 +57,7 @@ proof fn one_route_decides(
     prove every a: Passage {
       every b: Passage {
         if is_on(schedule.routes, a) and is_on(schedule.routes, b) and a != b {
-          wait_if(index, changed, a, b) <= wait_between(a, b)
+          wait_if(index, changed, a, b) <= a.wait_for(b)
         }
       }
     } by {
@@ -82,7 +84,8 @@ proof fn no_worse(
   require is_on(schedule.routes, ours), is_on(schedule.routes, other), ours != other
   require ours.procession == index, ours.crossing == other.crossing
   require not is_worse_off(schedule, route, route[ours.stop])
-  claim wait_if(index, changed, ours, other) <= wait_between(ours, other)
+  claim wait_if(index, changed, ours, other) <= ours.wait_for(other)
+  claim wait_if(index, changed, other, ours) <= other.wait_for(ours)
 
   moved_waits(schedule, index, changed, route)
   prove schedule.crossings[ours.crossing].passages.has(other)
@@ -214,7 +217,7 @@ proof fn wait_is_as_foreseen(
     and is_on(after.routes, new_b)
     and a.has_stop_of(new_a)
     and b.has_stop_of(new_b)
-  claim wait_between(new_a, new_b) == wait_if(index, changed, a, b)
+  claim new_a.wait_for(new_b) == wait_if(index, changed, a, b)
 
   times_are_as_foreseen(before, after, index, changed, a, new_a)
   times_are_as_foreseen(before, after, index, changed, b, new_b)
@@ -233,16 +236,16 @@ proof fn was_there_before(
   claim not now.has_stops_of(conflict) or now.wait() == offer.wait_left
   claim any was in before.conflicts { now.has_stops_of(was) and now.wait() <= was.wait() }
 
-  a = counterpart(before, now.holder)
-  b = counterpart(before, now.waiter)
+  a = counterpart(before, now.waiter)
+  b = counterpart(before, now.holder)
   prove is_on(before.routes, a)
-    and a.has_stop_of(now.holder)
+    and a.has_stop_of(now.waiter)
     and is_on(before.routes, b)
-    and b.has_stop_of(now.waiter)
+    and b.has_stop_of(now.holder)
     and a != b
   wait_is_as_foreseen(before, after, offer.index, offer.changed, a, b)
   prove now.wait() == wait_if(offer.index, offer.changed, a, b)
-  prove 0 < now.wait() <= wait_between(a, b)
+  prove 0 < now.wait() <= a.wait_for(b)
   prove is_listed(before.conflicts, a, b)
 }
 
@@ -263,7 +266,7 @@ pub proof fn keeps_its_promise(
     was_there_before(before, after, conflict, offer, now)
   }
 
-  wait_is_as_foreseen(before, after, offer.index, offer.changed, conflict.holder, conflict.waiter)
+  wait_is_as_foreseen(before, after, offer.index, offer.changed, conflict.waiter, conflict.holder)
   prove offer.wait_left == 0
     or is_listed(
       after.conflicts,
