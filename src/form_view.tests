@@ -63,6 +63,12 @@ test "the form says whether other routes have this landmark" {
   expect driver.press("fa").contains("On the route of La Cena, San Roque.")
 }
 
+test "a pasted landmark with an invisible character in it still has its conflicts" {
+  var driver = with_a_church("23:40")
+  screen = driver.press("nLa Paz\r100\r40\ra\x1b[200~San Antonio\u{200b}\x1b[201~\r23:45\r2\r")
+  expect screen.contains("It waits 18 min for El Silencio.")
+}
+
 test "an empty timetable can be named, or filled with the example" {
   var driver = Driver.new(Timetable.new())
   expect driver.press("tMadrugá\r").starts_with("Madrugá")
