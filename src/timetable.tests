@@ -20,6 +20,20 @@ test "names are the same if they differ only in case, accents or spacing" {
   expect name_key(a) == name_key(b)
 }
 
+test "no invisible character makes another name, wherever it is" {
+  name = "Doña María".char_list()
+  for code in 0..0x110000 {
+    char = Char.of(u32(code)) else continue
+    if not unicode.is_default_ignorable(char) { continue }
+
+    for at in 0..=name.size {
+      var pasted = copy name
+      pasted.insert(at, char)
+      expect (code, name_key(Text.from_chars(pasted))) == (code, name_key("Doña María"))
+    }
+  }
+}
+
 test "any other difference makes another name" {
   names = ["San Juan", "San Julián", "San Juan de la Palma", "Juan San", "Puerta 1", "Puerta 2"]
   expect Set.of(names.map(name => name_key(name))).size == names.size
