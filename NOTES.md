@@ -22,7 +22,7 @@
 - The first cross to arrive holds a crossing. In a tie, the procession that clears sooner holds it, and then the one that's listed first.
 - A route that loops into its own tail is a conflict too.
 - Conflicts are looked for only at landmarks, so give routes that share a street a landmark in it. Each is measured against the timetable as written, and a wait isn't carried on to later stops.
-- Names that differ only in case, accents or spacing, such as "Sta. Cruz" and "sta.cruz", are the same landmark, or the same brotherhood. Two brotherhoods can't share a name.
+- Names that differ only in case, accents, spacing or invisible characters, such as "Sta. Cruz" and "sta.cruz", are the same landmark, or the same brotherhood. Two brotherhoods can't share a name.
 - Times that are out of order, or that need more than the stated pace, are refused, whether they're typed or in a file. So is a street of no length.
 - A typed time goes on the day that puts it within twelve hours of the stop before. A new departure from 00:00 to 05:59 is after midnight, and an edited one stays within twelve hours of where it was. `+0` or `+1` after a time overrides this. In a file, a time with no `+1` is on the day itself.
 - A landmark that's added between two others divides their street. Deleting one joins its two streets, at the narrower width.

@@ -9,9 +9,12 @@ pub data NameTaken { name: Text }
 
 pub fn NameTaken.message(self) -> Text { "There's already a brotherhood called {@name}." }
 
-// Two names are the same if they differ only in case, accents or spacing. A conflict would be
-// missed if "Encarnacion" and "Encarnación" were different places.
-pub fn name_key(name: Str) -> Text { unicode.words(text_search.fold(name)).join("") }
+// Two names are the same if they differ only in case, accents, spacing or invisible characters. A
+// conflict would be missed if "Encarnacion" and "Encarnación" were different places.
+pub fn name_key(name: Str) -> Text {
+  visible = unicode.split_where(name, unicode.is_default_ignorable).join("")
+  unicode.words(text_search.fold(visible)).join("")
+}
 
 pub fn Timetable.new() -> Timetable { Timetable {} }
 
