@@ -1,5 +1,5 @@
-import ./builders { Sketch, heads, sketched, stop, timetable_of, walking }
-import ./driver { Driver, down, escape }
+import ./builders { Sketch, fixed, heads, sketched, stop, timetable_of, walking }
+import ./driver { Driver, down, erase, escape }
 import ./file_format
 import ./procession
 import ./timetable { Timetable }
@@ -33,6 +33,19 @@ test "a conflict that no departure can change is explained, and solved by hand" 
   expect driver.press("2\r\r\r\r\r").contains("Both have reached a fixed time")
   expect driver.press("\r" + escape + "b").contains("Catedral: takes 67 min")
   expect driver.press(down + "---2").contains("No procession keeps another waiting.")
+}
+
+test "when nothing is offered, the dialog doesn't deny a change that would help" {
+  // La Cena has to pass Salvador between the other two, so its whole route can't move.
+  var driver = Driver.new(timetable_of([
+    walking("La Paz", 400, [fixed(stop("Alfalfa", "20:00"))]),
+    walking("La Cena", 100, [stop("Alfalfa", "20:02"), stop("Salvador", "20:32", 600)]),
+    walking("San Roque", 4000, [fixed(stop("Salvador", "19:52"))]),
+    walking("El Amor", 4000, [fixed(stop("Salvador", "20:35"))]),
+  ]))
+  dialog = driver.press("2\r")
+  expect driver.press("{escape}w\r{down}{erase}20:04\r").contains("No conflicts")
+  expect not dialog.contains("No departure change") and dialog.contains("may still help")
 }
 
 test "an empty timetable has no conflicts" {
