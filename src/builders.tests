@@ -1,8 +1,10 @@
-// Short ways for tests to make processions.
+// Short ways for tests to make processions, and to compare their waits.
 import ./clock
+import ./conflicts { Conflict }
 import ./procession {
   Abreast, Brotherhood, Metres, Name, Pace, Participants, Procession, Spacing, Stop,
 }
+import ./schedule { Schedule }
 import ./timetable { Timetable }
 
 pub fn stop(landmark: Name, head: Str, metres: Metres = 0, abreast: Abreast = 2) -> Stop {
@@ -76,4 +78,15 @@ pub fn timetable_of(processions: List<Procession>) -> Timetable {
 
 pub fn sketched(sketches: [Sketch]) -> Timetable {
   timetable_of(List.filled_by(min(sketches.size, 4), i => sketches[i].build("Brotherhood {i}")))
+}
+
+// The procession and stop that hold a crossing, and then those that wait for it.
+pub type Pair = List<(Size, Size)>
+
+pub fn pair(conflict: Conflict) -> Pair {
+  [conflict.holder, conflict.waiter].map(passage => (passage.procession, passage.stop))
+}
+
+pub fn waits(schedule: Schedule) -> Map<Pair, Int> {
+  Map.of(schedule.conflicts, conflict => (pair(conflict), conflict.wait()))
 }

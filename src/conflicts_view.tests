@@ -1,4 +1,4 @@
-import ./builders { Sketch, fixed, heads, sketched, stop, timetable_of, walking }
+import ./builders { Pair, Sketch, fixed, heads, pair, sketched, stop, timetable_of, waits, walking }
 import ./driver { Driver, down, erase, escape }
 import ./file_format
 import ./procession
@@ -46,6 +46,49 @@ test "when nothing is offered, the dialog doesn't deny a change that would help"
   dialog = driver.press("2\r")
   expect driver.press("{escape}w\r{down}{erase}20:04\r").contains("No conflicts")
   expect not dialog.contains("No departure change") and dialog.contains("may still help")
+}
+
+// The waits that moving a route's first few times by hand can shorten, while lengthening none.
+fn eased_by_hand(before: Schedule) -> Set<Pair> {
+  var eased = Set<Pair>()
+  was = waits(before)
+  for index, route in before.timetable.processions {
+    for minutes in -20..=20 {
+      var stops = route.stops
+      for at in 0..departure.movable_stops(route) {
+        stops[at].head = clock.Time(stops[at].head + minutes)
+        changed = procession.Procession.new(route.brotherhood, stops) catch _ { continue }
+        var timetable = before.timetable
+        timetable.put(index, changed)
+        now = waits(Schedule.new(timetable))
+        if now.any((between, wait) => wait > (was.get(between) else 0)) { continue }
+
+        for between, wait in was {
+          if (now.get(between) else 0) < wait { eased.add(between) }
+        }
+      }
+    }
+  }
+
+  eased
+}
+
+test "if a change by hand would help, the dialog has an offer or allows for one" (
+  a: Sketch,
+  b: Sketch,
+) {
+  var driver = Driver.new(sketched([a, b]))
+  schedule = driver.app.schedule
+  eased = eased_by_hand(schedule)
+  for conflict in schedule.conflicts {
+    dialog = driver.press("2\r")
+    if eased.has(pair(conflict)) {
+      expect dialog.contains("Enter apply") or dialog.contains("may still help")
+    }
+
+    _ = driver.press(escape)
+    _ = driver.press(down)
+  }
 }
 
 test "an empty timetable has no conflicts" {

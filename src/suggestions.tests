@@ -1,4 +1,4 @@
-import ./builders { Sketch, fixed, heads, sketched, stop, timetable_of, walking }
+import ./builders { Sketch, fixed, heads, pair, sketched, stop, timetable_of, waits, walking }
 
 // Holds Alfalfa from 20:00 to 20:30, and can't be moved.
 fn la_paz() -> Procession {
@@ -89,15 +89,6 @@ test "in a dead heat, the one that's listed second waits, and offers keep it tha
     walking("La Cena", 3000, [stop("Alfalfa", "20:00")]),
   ]
   expect offers(twins) == [("La Cena", 20, 10), ("La Paz", -20, 10)]
-}
-
-// Each wait, by the stop that holds the crossing and the one that waits for it.
-fn waits(schedule: Schedule) -> Map<List<(Size, Size)>, Int> {
-  Map.of(schedule.conflicts, conflict => (pair(conflict), conflict.wait()))
-}
-
-fn pair(conflict: Conflict) -> List<(Size, Size)> {
-  [conflict.holder, conflict.waiter].map(passage => (passage.procession, passage.stop))
 }
 
 test "taking an offer shortens its wait as promised, and lengthens no other" (
