@@ -126,16 +126,17 @@ fn new_times(schedule: Schedule, offer: Suggestion) -> Text {
   lines.join("\n")
 }
 
+// Only some ways of spreading a change over a route are tried, so this can't say that none helps.
 fn why_nothing(schedule: Schedule, conflict: Conflict) -> Text {
   is_out_of_reach = [conflict.holder, conflict.waiter].all(
     passage => passage.stop
       >= departure.movable_stops(schedule.timetable.processions[passage.procession])
   )
   reason = if is_out_of_reach {
-    "Both have reached a fixed time by this crossing, and no departure change helps."
+    "Both have reached a fixed time by this crossing, and none of the departure changes that were tried helps."
   } else {
-    "No departure change of up to {departure.max_minutes} min shortens this wait without moving a fixed time, exceeding a pace or lengthening another wait."
+    "None of the departure changes that were tried, of up to {departure.max_minutes} min, shortens this wait without moving a fixed time, exceeding a pace or lengthening another wait."
   }
 
-  "{reason} To change a route by hand, close this and press w or b."
+  "{reason}\n\nA change by hand may still help. Close this, and press w or b."
 }
