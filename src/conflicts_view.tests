@@ -108,6 +108,14 @@ test "an offer for a long route fits on the screen" {
   expect screen.contains("and 21 more landmarks") and screen.contains("Enter apply")
 }
 
+test "a long name doesn't push the wait that's left out of an offer" {
+  var driver = Driver.new(timetable_of([
+    walking("El Gran Poder", 4000, [fixed(stop("Campana", "20:00"))]),
+    walking("El Cristo de la Buena Muerte", 3000, [stop("Campana", "20:05")]),
+  ]))
+  expect driver.press("2\r").contains("leaves 20 min later: the wait falls to 15 min")
+}
+
 test "the offer that's applied is the one that was chosen" {
   var driver = Driver.new(timetable_of([
     walking("La Paz", 1000, [stop("Alfalfa", "20:00")]),
