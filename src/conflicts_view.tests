@@ -116,6 +116,33 @@ test "a long name doesn't push the wait that's left out of an offer" {
   expect driver.press("2\r").contains("leaves 20 min later: the wait falls to 15 min")
 }
 
+test "every offer's minutes and effect can be read, whatever the names" (
+  name: procession.Name,
+  length: u8,
+  crowd: u16,
+) {
+  long = procession.Name(name + "a".repeat(length))
+  var driver = Driver.new(timetable_of([
+    walking(procession.Name("1 {long}"), Int(crowd) + 2000, [stop("Campana", "20:00")]),
+    walking(procession.Name("2 {long}"), 100, [stop("Campana", "20:05")]),
+  ]))
+  screen = driver.press("2\r")
+  offers = driver.app.offers else panic("the dialog isn't open")
+  expect offers.changes.size == 4
+  for offer in offers.changes {
+    way = if offer.minutes < 0 { "earlier" } else { "later" }
+    effect = if offer.wait_left == 0 {
+      "no wait"
+    } else {
+      "the wait falls to {offer.wait_left} min"
+    }
+
+    expect screen.contains("leaves {offer.minutes.abs()} min {way}: {effect}")
+  }
+
+  expect screen.contains("Enter apply")
+}
+
 test "the offer that's applied is the one that was chosen" {
   var driver = Driver.new(timetable_of([
     walking("La Paz", 1000, [stop("Alfalfa", "20:00")]),
