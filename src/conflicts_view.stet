@@ -1,4 +1,5 @@
 // The day's conflicts, and the departure changes that are offered for each.
+import unicode
 import extra/term_ui as ui
 import ./app { App, Offers }
 import ./clock
@@ -11,6 +12,9 @@ import ./timeline
 
 // More would push the dialog's keys off a screen of 24 rows.
 const max_times_shown = 10
+
+// On a narrow screen, an offer keeps at least this much of its brotherhood's name.
+const min_name_width = 12
 
 const columns = [
   ui.TableColumn { title: "Time", width: :fixed(7) },
@@ -88,9 +92,13 @@ fn offers_dialog(edit app: App) {
           offers.size,
           app.offer,
           height: :fixed(offers.size),
-          i => ui.label(headline(offers[i])),
+          i => ui.with_size(height: :fixed(1), (width, _) => ui.label(headline(offers[i], width))),
         )
-        ui.text(new_times(schedule, offers[app.offer]))
+        ui.column(() => {
+          ui.label(offers[app.offer].changed.brotherhood.name, style: styles.strong)
+          ui.text(new_times(schedule, offers[app.offer]))
+        })
+
         ui.label("Enter apply   ↑↓ choose   Esc close", style: styles.muted)
         if ui.is_pressed(:enter) { app.accept() }
       }
@@ -100,9 +108,11 @@ fn offers_dialog(edit app: App) {
   )
 }
 
-fn headline(offer: Suggestion) -> Text {
+// If it doesn't all fit, it's the name that's cut short.
+fn headline(offer: Suggestion, width: Size) -> Text {
   effect = if offer.wait_left == 0 { "no wait" } else { "the wait falls to {offer.wait_left} min" }
-  "{offer.summary()}: {effect}"
+  rest = " {offer.action()}: {effect}"
+  unicode.truncate(offer.changed.brotherhood.name, max(width - rest.size, min_name_width)) + rest
 }
 
 fn new_times(schedule: Schedule, offer: Suggestion) -> Text {

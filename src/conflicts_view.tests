@@ -113,7 +113,9 @@ test "a long name doesn't push the wait that's left out of an offer" {
     walking("El Gran Poder", 4000, [fixed(stop("Campana", "20:00"))]),
     walking("El Cristo de la Buena Muerte", 3000, [stop("Campana", "20:05")]),
   ]))
-  expect driver.press("2\r").contains("leaves 20 min later: the wait falls to 15 min")
+  screen = driver.press("2\r")
+  expect screen.contains("leaves 20 min later: the wait falls to 15 min")
+  expect screen.contains("│ El Cristo de la Buena Muerte │")
 }
 
 test "every offer's minutes and effect can be read, whatever the names" (

@@ -15,9 +15,11 @@ pub data Suggestion {
   wait_left: Int,
 }
 
-pub fn Suggestion.summary(self) -> Text {
+pub fn Suggestion.summary(self) -> Text { "{@changed.brotherhood.name} {@action()}" }
+
+pub fn Suggestion.action(self) -> Text {
   direction: Direction = if @minutes < 0 { :earlier } else { :later }
-  "{@changed.brotherhood.name} leaves {@minutes.abs()} min {direction.name}"
+  "leaves {@minutes.abs()} min {direction.name}"
 }
 
 type Direction = earlier | later
