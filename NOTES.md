@@ -5,6 +5,12 @@
 - **May a suggestion hand a wait to the other brotherhood?** We assume not, even if La Paz would wait 10 minutes in place of La Cena's 35. One procession is sent ahead of another only if it would then be clear in time. The alternative is to offer such changes, and say who would wait.
 - **How small is a "small" change?** We take 20 minutes or less, earlier or later.
 - **Does one timetable cover a day or the week?** We take one day, with the night and the day that follow it, so Holy Thursday and the Madrugá share a file. A night on which the clocks change isn't treated specially.
+- **Should more ways of changing a departure be tried?** We try only those under "Other rules". A route with no fixed time moves as a whole, so nothing may be offered where moving just its departure by 2 minutes would clear the conflict. The dialog says that a change by hand may still help.
+- **Is a tail that's shown late acceptable?** We assume so, as the safe side. A tail that's catching up is given whole minutes for each street, and that adds up: over twenty streets of 90 m it cleared at 20:15, and over the same 1,800 m as one street at 20:00. That can mark a conflict that wouldn't happen.
+- **Do routes meet anywhere but at a landmark?** We assume not. Two short processions that walk one street in opposite directions at the same time aren't marked, unless both have a landmark where they meet.
+- **Does punctuation make another landmark?** We assume so. "Sta Cruz" and "Sta. Cruz" are two places, as are "O´Donnell" and "O'Donnell", so a conflict between them isn't marked. The form then says "On no route yet".
+- **Will files be written by hand?** We take a file at its word. A "Catedral" with no `"fixed": true` can be moved by an offer, and a departure at 00:10 with no `+1` is the morning before, so it meets nobody that evening. Both could be refused instead.
+- **Should the program guard a file against what its user asks for?** We assume not. `p` overwrites the file that `--out` names, even another day's timetable. And if the timetable is deleted or replaced after the last save, quitting neither saves it again nor warns.
 
 ## Rules that must always hold
 1. A crossing is occupied from the head's arrival until the last participant leaves it. The tail is never shown as clear too early, however narrow the streets.
