@@ -1,16 +1,10 @@
 # Notes
 
 ## Open questions about the spec
-- **May a suggestion change anything but the departure?** We assume not. It moves the departure and the times up to the first fixed one. So when both processions are already past a fixed time, the conflict is marked but nothing is offered, and the coordinator moves the times by hand.
-- **May a suggestion hand a wait to the other brotherhood?** We assume not, even if La Paz would wait 10 minutes in place of La Cena's 35. One procession is sent ahead of another only if it would then be clear in time. The alternative is to offer such changes, and say who would wait.
-- **How small is a "small" change?** We take 20 minutes or less, earlier or later.
-- **Does one timetable cover a day or the week?** We take one day, with the night and the day that follow it, so Holy Thursday and the Madrugá share a file. A night on which the clocks change isn't treated specially.
-- **Should more ways of changing a departure be tried?** We try only those under "Other rules". A route with no fixed time moves as a whole, so nothing may be offered where moving just its departure by 2 minutes would clear the conflict. The dialog says that a change by hand may still help.
 - **Is a tail that's shown late acceptable?** We assume so, as the safe side. A tail that's catching up is given whole minutes for each street, and that adds up: over twenty streets of 90 m it cleared at 20:15, and over the same 1,800 m as one street at 20:00. That can mark a conflict that wouldn't happen.
-- **Do routes meet anywhere but at a landmark?** We assume not. Two short processions that walk one street in opposite directions at the same time aren't marked, unless both have a landmark where they meet.
 - **Does punctuation make another landmark?** We assume so. "Sta Cruz" and "Sta. Cruz" are two places, as are "O´Donnell" and "O'Donnell", so a conflict between them isn't marked. The form then says "On no route yet".
-- **Will files be written by hand?** We take a file at its word. A "Catedral" with no `"fixed": true` can be moved by an offer, and a departure at 00:10 with no `+1` is the morning before, so it meets nobody that evening. Both could be refused instead.
-- **Should the program guard a file against what its user asks for?** We assume not. `p` overwrites the file that `--out` names, even another day's timetable. And if the timetable is deleted or replaced after the last save, quitting neither saves it again nor warns.
+- **Will files be written by hand?** We take a file at its word. A "Catedral" with no `"fixed": true` can be moved by an offer.
+- **Should the program guard a file against what its user asks for?** We assume not. `p` overwrites the file that `--out` names, even another day's timetable.
 
 ## Rules that must always hold
 1. A crossing is occupied from the head's arrival until the last participant leaves it. The tail is never shown as clear too early, however narrow the streets.
@@ -18,23 +12,27 @@
 3. Times after midnight stay in order with the evening they belong to.
 4. A suggested change never moves a fixed time.
 5. A suggested change never asks a procession to walk faster than its stated pace.
-6. A suggested change shortens the wait that it's offered for, and makes no other wait longer. It never keeps a procession waiting where it didn't wait before.
+6. A suggested change shortens the wait that it's offered for, and makes no other wait longer. It never keeps a procession waiting where it didn't wait before, so it never hands a wait to another brotherhood, even a shorter one.
 7. What I've entered isn't lost: not by a crash, a full disk, a wrong key or a second copy of the program.
 
 ## Other rules
+- A timetable is one day and the next, with no change of the clocks. So Holy Thursday and the Madrugá share a file.
 - The cross walks each street at an even speed. Once it's home, the rest go in at the speed and width of the last street.
 - A procession's length comes from its participants and its row spacing alone, so allow for floats and bands in those.
 - A tail's time is rounded up to the minute, and a tail that's catching up is given whole minutes for each street. The next cross may arrive in the very minute that's shown as clear.
 - The first cross to arrive holds a crossing. In a tie, the procession that clears sooner holds it, and then the one that's listed first.
 - A route that loops into its own tail is a conflict too.
-- Conflicts are looked for only at landmarks, so give routes that share a street a landmark in it. Each is measured against the timetable as written, and a wait isn't carried on to later stops.
+- Routes meet only at landmarks. Each conflict is measured against the timetable as written, and a wait isn't carried on to later stops.
 - Names that differ only in case, accents, spacing or invisible characters, such as "Sta. Cruz" and "sta.cruz", are the same landmark, or the same brotherhood. Two brotherhoods can't share a name.
 - Times that are out of order, or that need more than the stated pace, are refused, whether they're typed or in a file. So is a street of no length.
 - A typed time goes on the day that puts it within twelve hours of the stop before. A new departure from 00:00 to 05:59 is after midnight, and an edited one stays within twelve hours of where it was. `+0` or `+1` after a time overrides this. In a file, a time with no `+1` is on the day itself.
 - A landmark that's added between two others divides their street. Deleting one joins its two streets, at the narrower width.
 - A fixed time can still be changed in its form, but not by `+` or `-`.
+- A small change is 20 minutes at most, earlier or later.
+- A suggested change moves only the departure and the times before the first fixed one, so nothing is offered once both processions are past a fixed time. The owner wants more changes tried, and not only of the departure, but will ask for that separately. Until then, leave the search as it is.
 - A suggested change stays the same minutes off the old times as far as some landmark, and from there eases back to the first fixed time. A late start is made up in proportion to the minutes that each street has to spare, and an early one is spent in proportion to the minutes that each takes. Each such landmark is tried, but no other way of easing back.
 - For each of a conflict's two processions, the best earlier and the best later departure are offered: the one that leaves the shortest wait, and then the smallest. An offer may only shorten the wait. With no fixed time, the whole route moves.
 - Undo goes back to when the program was started. A change that's made after undoing doesn't drop what was undone: `u` takes back the change, and `u` again brings back all that had been undone.
 - A file that's invalid, or that someone else has changed, is never overwritten. The screen says NOT SAVED, and `L` loads the other version. Work that's still unsaved at the end is printed on the terminal, with exit code 1.
+- A timetable that someone deletes or replaces after the last save needs no warning, and quitting doesn't save it again.
 - Numbers are limited only far beyond real use: 1,000,000 participants, 100 abreast, 100 m between rows, 1,000 m a minute and 1,000 km for a street.

@@ -31,6 +31,10 @@ To try it, press `x` for an example of Palm Sunday (its routes and times are mad
 | `4` Itineraries | `p` writes them all to itineraries.txt, or to the file that `--out` names. |
 | Any | `u` undoes, `r` redoes and `q` quits. |
 
+## Where routes meet
+
+Routes meet only at landmarks. If two routes share a street, give that street a landmark on both, or a meeting in it won't be marked.
+
 ## When the tail clears
 
 The cross keeps to its times. Everyone else follows as closely as they can, but nobody walks faster than the brotherhood's stated pace, and no street holds more rows than fit in it. So the tail stays on a corner longer when the cross slows down, or when there's a narrow street ahead or behind. NOTES.md has the finer rules, and the open questions.
