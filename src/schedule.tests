@@ -59,6 +59,26 @@ test "a landmark is the same however it's typed" {
   expect waits([first, passing("La Cena", 400, spelling, "20:05")]).size == 1
 }
 
+fn waits_at(ours: procession.Name, theirs: procession.Name) -> List<Text> {
+  waits([
+    walking("La Paz", 800, [stop(ours, "21:00")], pace: 20, spacing: 150),
+    walking("La Cena", 800, [stop(theirs, "21:10")], pace: 20, spacing: 150),
+  ])
+}
+
+test "punctuation in a landmark doesn't hide a conflict" {
+  (ours, theirs) = each(
+    ("O'Donnell", "O´Donnell"),
+    ("O'Donnell", "O`Donnell"),
+    ("Sta. Cruz", "Sta Cruz"),
+    ("Cuna-Laraña", "Cuna Laraña"),
+  )
+  expect waits_at(ours, theirs) == ["La Cena waits 20 min for La Paz"]
+}
+
+expect waits_at("Alfonso XII", "Alfonso XIII") == []
+expect waits_at("Sta Cruz", "Santa Cruz") == []
+
 test "a route can loop into its own tail" {
   route = [stop("Feria", "20:00"), stop("Relator", "20:10", 200), stop("Feria", "20:20", 200)]
   expect waits([walking("La Paz", 1200, route)]) == ["La Paz waits 10 min for its own tail"]
