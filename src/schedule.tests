@@ -1,3 +1,4 @@
+import unicode
 import ./builders { Sketch, sketched, stop, timetable_of, walking }
 
 // Reaches the landmark at `head`, and takes a minute to pass for each 40 participants.
@@ -78,6 +79,35 @@ test "punctuation in a landmark doesn't hide a conflict" {
 
 expect waits_at("Alfonso XII", "Alfonso XIII") == []
 expect waits_at("Sta Cruz", "Santa Cruz") == []
+
+fn is_one_crossing(ours: procession.Name, theirs: procession.Name) -> Bool {
+  not waits_at(ours, theirs).is_empty()
+}
+
+fn is_in_category(char: Char, letter: Str) -> Bool {
+  unicode.category(char).label.starts_with(letter)
+}
+
+test "no punctuation mark makes another landmark, wherever it is" {
+  name = "Doña María".char_list()
+  for code in 0..0x110000 {
+    char = Char.of(u32(code)) else continue
+    if not (is_in_category(char, "P") or char is '´' | '`' | 'ʼ') { continue }
+
+    for at in 0..=name.size {
+      var typed = copy name
+      typed.insert(at, char)
+      landmark = procession.Name(Text.from_chars(typed))
+      expect (landmark, is_one_crossing("Doña María", landmark)) == (landmark, true)
+    }
+  }
+}
+
+test "a letter or a digit does make another landmark" {
+  for char in "abcdefghijklmnopqrstuvwxyzñç0123456789ªºΩ".chars {
+    expect not is_one_crossing("Puerta 1", procession.Name("Puerta 1{char}"))
+  }
+}
 
 test "a route can loop into its own tail" {
   route = [stop("Feria", "20:00"), stop("Relator", "20:10", 200), stop("Feria", "20:20", 200)]
