@@ -2,7 +2,6 @@
 
 ## Open questions about the spec
 - **Is a tail that's shown late acceptable?** We assume so, as the safe side. A tail that's catching up is given whole minutes for each street, and that adds up: over twenty streets of 90 m it cleared at 20:15, and over the same 1,800 m as one street at 20:00. That can mark a conflict that wouldn't happen.
-- **Does punctuation make another landmark?** We assume so. "Sta Cruz" and "Sta. Cruz" are two places, as are "O´Donnell" and "O'Donnell", so a conflict between them isn't marked. The form then says "On no route yet".
 - **Will files be written by hand?** We take a file at its word. A "Catedral" with no `"fixed": true` can be moved by an offer.
 - **Should the program guard a file against what its user asks for?** We assume not. `p` overwrites the file that `--out` names, even another day's timetable.
 
@@ -24,6 +23,7 @@
 - A route that loops into its own tail is a conflict too.
 - Routes meet only at landmarks. Each conflict is measured against the timetable as written, and a wait isn't carried on to later stops.
 - Names that differ only in case, accents, spacing or invisible characters, such as "Sta. Cruz" and "sta.cruz", are the same landmark, or the same brotherhood. Two brotherhoods can't share a name.
+- Landmarks, but not brotherhoods, are also the same if they differ in punctuation: whatever Unicode counts as that, and ´ and `. So "Puerta 1-2" is "Puerta 12", and "?" is "...". Other symbols, such as + and °, still count.
 - Times that are out of order, or that need more than the stated pace, are refused, whether they're typed or in a file. So is a street of no length.
 - A typed time goes on the day that puts it within twelve hours of the stop before. A new departure from 00:00 to 05:59 is after midnight, and an edited one stays within twelve hours of where it was. `+0` or `+1` after a time overrides this. In a file, a time with no `+1` is on the day itself.
 - A landmark that's added between two others divides their street. Deleting one joins its two streets, at the narrower width.

@@ -35,6 +35,8 @@ To try it, press `x` for an example of Palm Sunday (its routes and times are mad
 
 Routes meet only at landmarks. If two routes share a street, give that street a landmark on both, or a meeting in it won't be marked.
 
+Landmarks are compared without their case, accents, spacing or punctuation, so "Sta. Cruz" and "sta cruz" are one place. Each route keeps the spelling that you typed. Abbreviations aren't guessed at: "Sta Cruz" and "Santa Cruz" are two places.
+
 ## When the tail clears
 
 The cross keeps to its times. Everyone else follows as closely as they can, but nobody walks faster than the brotherhood's stated pace, and no street holds more rows than fit in it. So the tail stays on a corner longer when the cross slows down, or when there's a narrow street ahead or behind. NOTES.md has the finer rules, and the open questions.

@@ -4,7 +4,7 @@ import ./clock { Time }
 import ./procession {
   Abreast, Brotherhood, Metres, Name, Pace, Participants, Procession, Spacing, Stop,
 }
-import ./timetable { Timetable, name_key }
+import ./timetable { Timetable, landmark_key }
 
 pub table Field | label: Str         | wanted: Str {
   title         | "Day"              | "a title, such as Palm Sunday"
@@ -167,7 +167,7 @@ fn starts_fixed(landmark: Str, replaced: Stop?) -> Bool {
 }
 
 fn is_cathedral(landmark: Str) -> Bool {
-  key = name_key(landmark)
+  key = landmark_key(landmark)
   key.contains("catedral") or key.contains("cathedral")
 }
 

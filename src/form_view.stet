@@ -3,7 +3,7 @@ import extra/term_ui as ui
 import ./app { App }
 import ./schedule { Schedule }
 import ./styles
-import ./timetable { name_key }
+import ./timetable { landmark_key }
 
 pub fn show(edit app: App) {
   edit form = app.form else return
@@ -35,10 +35,10 @@ pub fn show(edit app: App) {
 
 // A misspelled landmark would hide its conflicts, so this shows what's already known.
 fn landmark_hint(schedule: Schedule, typed: Str) -> Text {
-  key = name_key(typed)
-  if key.is_empty() { return "" }
+  if typed.is_empty() { return "" }
 
-  if schedule.crossings.first_where(crossing => name_key(crossing.name) == key) is some(same) {
+  key = landmark_key(typed)
+  if schedule.crossings.first_where(crossing => landmark_key(crossing.name) == key) is some(same) {
     var names = List<Str>()
     for passage in same.passages { names.push_unique(schedule.name_of(passage)) }
     return "On the route of {names.join(", ")}."
@@ -46,10 +46,15 @@ fn landmark_hint(schedule: Schedule, typed: Str) -> Text {
 
   similar = schedule.crossings
     .map(crossing => crossing.name)
-    .filter(name => name_key(name).contains(key) or key.contains(name_key(name)))
+    .filter(name => are_alike(landmark_key(name), key))
   if similar.is_empty() {
     "On no route yet."
   } else {
     "On no route yet. Did you mean {similar.join(" or ")}?"
   }
+}
+
+// A landmark that's all punctuation has an empty key, which would be part of every other.
+fn are_alike(a: Str, b: Str) -> Bool {
+  not a.is_empty() and not b.is_empty() and (a.contains(b) or b.contains(a))
 }

@@ -1,5 +1,5 @@
 import ./builders { heads }
-import ./driver { Driver, down, erase, escape }
+import ./driver { Driver, down, erase, escape, left }
 import ./file_format
 import ./timetable { Timetable }
 
@@ -61,6 +61,22 @@ test "the form says whether other routes have this landmark" {
   var driver = Driver.example()
   expect driver.press("aalfal").contains("Did you mean Alfalfa?")
   expect driver.press("fa").contains("On the route of La Cena, San Roque.")
+}
+
+test "a landmark with other punctuation is recognized, and keeps its own spelling" {
+  var driver = with_a_church("23:40")
+  expect driver.press("nLa Paz\r100\r40\raSan-Antonio").contains("On the route of El Silencio.")
+  screen = driver.press("\r23:45\r2\r")
+  expect screen.contains("San-Antonio 2 23:45") and screen.contains("It waits 18 min")
+  expect driver.press(left).contains("San Antonio 2 23:40")
+}
+
+test "a landmark that's all punctuation isn't taken to be like every other" {
+  var driver = with_a_church("23:40")
+  expect not driver.press("a?").contains("Did you mean")
+  screen = driver.press("\r23:59\r450\r2\raCampana")
+  expect screen.contains("On no route yet.") and not screen.contains("Did you mean")
+  expect driver.press("{erase}?").contains("On the route of El Silencio.")
 }
 
 test "a pasted landmark with an invisible character in it still has its conflicts" {

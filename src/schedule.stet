@@ -2,7 +2,7 @@
 import ./conflicts { Conflict, Passage, are_distinct, collide, has_no_repeats, is_listed }
 import ./procession { Procession }
 import ./tail
-import ./timetable { Timetable, name_key }
+import ./timetable { Timetable, landmark_key }
 
 part proofs/schedule
 
@@ -88,19 +88,23 @@ spec fn name_the_stops(
 }
 
 spec fn is_named(crossings: [Crossing], number: Int, landmark: Str) -> Bool {
-  0 <= number < crossings.size and name_key(crossings[number].name) == name_key(landmark)
+  0 <= number < crossings.size and landmark_key(crossings[number].name) == landmark_key(landmark)
 }
 
 spec fn are_different_places(crossings: [Crossing]) -> Bool {
   every j in 0..crossings.size {
-    every i in 0..j { name_key(crossings[i].name) != name_key(crossings[j].name) }
+    every i in 0..j {
+      landmark_key(crossings[i].name) != landmark_key(crossings[j].name)
+    }
   }
 }
 
 spec fn is_index_of(numbers: Map<Text, Size>, crossings: [Crossing]) -> Bool {
-  (every number in 0..crossings.size { numbers.get(name_key(crossings[number].name)) == number })
+  (every number in 0..crossings.size {
+    numbers.get(landmark_key(crossings[number].name)) == number
+  })
     and every key, number in numbers {
-      number < crossings.size and name_key(crossings[number].name) == key
+      number < crossings.size and landmark_key(crossings[number].name) == key
     }
 }
 
@@ -122,7 +126,7 @@ pub fn Schedule.new(take timetable: Timetable) -> Schedule {
       invariant route.size == at
         and every k in 0..at { is_named(crossings, route[k], procession.stops[k].landmark) }
 
-      number = numbers.get_or_insert(name_key(stop.landmark), crossings.size)
+      number = numbers.get_or_insert(landmark_key(stop.landmark), crossings.size)
       if number == crossings.size {
         crossings.push(Crossing { name: stop.landmark, passages: [] })
       }
@@ -228,7 +232,7 @@ pub proof fn marks_every_meeting(schedule: Schedule, a: Size, a_stop: Size, b: S
   spec theirs = processions[b].stops[b_stop]
   spec passage = schedule.routes[a][a_stop]
   spec other = schedule.routes[b][b_stop]
-  spec is_same_place = name_key(ours.landmark) == name_key(theirs.landmark)
+  spec is_same_place = landmark_key(ours.landmark) == landmark_key(theirs.landmark)
   spec overlap = ours.head < tail.clearing_times(processions[b])[b_stop]
     and theirs.head < tail.clearing_times(processions[a])[a_stop]
   spec is_marked =

@@ -4,7 +4,7 @@ import ./departure { Shift, max_minutes }
 import ./procession { Procession, is_safe_change }
 import ./schedule { Schedule, is_on, is_route_of, passages_of }
 import ./tail
-import ./timetable { name_key }
+import ./timetable { landmark_key }
 
 part proofs/suggestions
 

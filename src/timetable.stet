@@ -9,11 +9,21 @@ pub data NameTaken { name: Text }
 
 pub fn NameTaken.message(self) -> Text { "There's already a brotherhood called {@name}." }
 
-// Two names are the same if they differ only in case, accents, spacing or invisible characters. A
-// conflict would be missed if "Encarnacion" and "Encarnación" were different places.
-pub fn name_key(name: Str) -> Text {
+// Two names are the same if they differ only in case, accents, spacing or invisible characters.
+fn name_key(name: Str) -> Text {
   visible = unicode.split_where(name, unicode.is_default_ignorable).join("")
   unicode.words(text_search.fold(visible)).join("")
+}
+
+// Landmarks are the same if they differ in punctuation too. A conflict would be missed if
+// "Encarnacion" and "Encarnación", or "Sta Cruz" and "Sta. Cruz", were different places.
+pub fn landmark_key(landmark: Str) -> Text {
+  unicode.split_where(name_key(landmark), is_punctuation).join("")
+}
+
+// Unicode counts ´ and ` as symbols, but people type them for an apostrophe.
+fn is_punctuation(char: Char) -> Bool {
+  char is '´' | '`' or unicode.category(char).label.starts_with("P")
 }
 
 pub fn Timetable.new() -> Timetable { Timetable {} }

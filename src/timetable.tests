@@ -7,7 +7,12 @@ test "two brotherhoods can't share a name, but one can keep its own" {
   expect timetable.processions.map(procession => procession.brotherhood.participants) == [20, 10]
 }
 
-// The proofs take `name_key` as the meaning of "the same landmark", so only these check it.
+test "punctuation does make another brotherhood" {
+  names: List<Name> = ["Sta. Marta", "Sta Marta"]
+  expect timetable_of(names.map(name => walking(name, 10, []))).processions.size == 2
+}
+
+// The proofs take `landmark_key` as the meaning of "the same landmark", so only tests check it.
 test "names are the same if they differ only in case, accents or spacing" {
   (a, b) = each(
     ("Santa Ángela", "SANTA ANGELA"),
@@ -17,7 +22,7 @@ test "names are the same if they differ only in case, accents or spacing" {
     ("San Juan", "SanJuan"),
     ("Sta. Cruz", "Sta.Cruz"),
   )
-  expect name_key(a) == name_key(b)
+  expect name_key(a) == name_key(b) and landmark_key(a) == landmark_key(b)
 }
 
 test "no invisible character makes another name, wherever it is" {
@@ -30,6 +35,7 @@ test "no invisible character makes another name, wherever it is" {
       var pasted = copy name
       pasted.insert(at, char)
       expect (code, name_key(Text.from_chars(pasted))) == (code, name_key("Doña María"))
+      expect (code, landmark_key(Text.from_chars(pasted))) == (code, landmark_key("Doña María"))
     }
   }
 }
@@ -37,4 +43,5 @@ test "no invisible character makes another name, wherever it is" {
 test "any other difference makes another name" {
   names = ["San Juan", "San Julián", "San Juan de la Palma", "Juan San", "Puerta 1", "Puerta 2"]
   expect Set.of(names.map(name => name_key(name))).size == names.size
+  expect Set.of(names.map(name => landmark_key(name))).size == names.size
 }

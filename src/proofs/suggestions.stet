@@ -195,8 +195,8 @@ proof fn times_are_as_foreseen(
   require is_applied(before, after, index, changed)
   require is_on(before.routes, was), is_on(after.routes, now), was.has_stop_of(now)
   claim now.span() == span_if(index, changed, was)
-  claim name_key(after.crossings[now.crossing].name)
-    == name_key(before.crossings[was.crossing].name)
+  claim landmark_key(after.crossings[now.crossing].name)
+    == landmark_key(before.crossings[was.crossing].name)
 }
 
 proof fn wait_is_as_foreseen(
