@@ -30,6 +30,21 @@ pub fn heads(procession: Procession) -> Text {
   procession.stops.map(stop => clock.label(stop.head)).join(" ")
 }
 
+// Leaves by a narrow door and goes 1,800 m along an avenue, where the tail hurries to catch up.
+pub fn along_an_avenue(streets: Int) -> Procession {
+  var stops: List<Stop> = [stop("Porvenir", "18:00", abreast: 1)]
+  for i in 1..=streets {
+    stops.push(Stop {
+      landmark: Name(if i == streets { "Salvador" } else { "Corner {i}" }),
+      head: clock.Time(18 * 60 + 60 * i / streets),
+      metres: Metres(1800 / streets),
+      abreast: 4,
+    })
+  }
+
+  walking("La Paz", 1600, stops, pace: 40, spacing: 150)
+}
+
 // A street of a generated route. `spare` is the minutes that it's given beyond what it needs.
 pub data Street { metres: Length, abreast: Width, spare: Spare, landmark: Corner, is_fixed: Bool }
 type Length = Int where 10 <= it <= 90

@@ -1,5 +1,5 @@
 import unicode
-import ./builders { Sketch, sketched, stop, timetable_of, walking }
+import ./builders { Sketch, along_an_avenue, sketched, stop, timetable_of, walking }
 
 // Reaches the landmark at `head`, and takes a minute to pass for each 40 participants.
 fn passing(
@@ -107,6 +107,12 @@ test "a letter or a digit does make another landmark" {
   for char in "abcdefghijklmnopqrstuvwxyzñç0123456789ªºΩ".chars {
     expect not is_one_crossing("Puerta 1", procession.Name("Puerta 1{char}"))
   }
+}
+
+test "many landmarks don't make a false conflict" {
+  (head, expected) = each(("19:50", ""), ("19:45", ""), ("19:40", "La Cena waits 5 min for La Paz"))
+  second = walking("La Cena", 200, [stop("Salvador", head)], pace: 40, spacing: 150)
+  expect waits([along_an_avenue(streets: 20), second]).join(", ") == expected
 }
 
 test "a route can loop into its own tail" {

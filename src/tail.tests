@@ -1,4 +1,4 @@
-import ./builders { Sketch, stop, walking }
+import ./builders { Sketch, along_an_avenue, stop, walking }
 import ./clock
 import ./procession { Brotherhood }
 
@@ -44,6 +44,13 @@ test "the queue for a narrow street backs up over an earlier corner" {
 test "when the cross slows down, the tail stays on the corner" {
   route = [stop("A", "20:00"), stop("B", "20:05", 200), stop("C", "21:05", 200)]
   expect tails(600, route).starts_with("20:35")
+}
+
+test "a tail that's catching up is rounded once, and not on every street" {
+  times = clearing_times(along_an_avenue(streets: 20)).map(time => clock.label(time))
+  expect times[..5].join(" ") == "19:00 19:03 19:05 19:07 19:09"
+  expect times.last() == "19:45"
+  expect clearing_times(along_an_avenue(streets: 1)) == [19 * 60, 19 * 60 + 45]
 }
 
 test "a route that has only just been begun" {
