@@ -122,15 +122,10 @@ fn simulated_tails(procession: Procession) -> List<F64> {
 
 fn expect_as_simulated(procession: Procession) {
   derived = clearing_times(procession)
-  pace = procession.brotherhood.pace
 
   // The simulation moves whole rows by whole steps, and the slowest step takes under a minute.
   for i, simulated in simulated_tails(procession) {
-    expect F64(derived[i]) > simulated - 1.0
-
-    // A tail that's hurrying is given whole minutes for each street.
-    is_hurrying = i > 0 and derived[i] == derived[i - 1] + procession.stops[i].metres.ceil_div(pace)
-    expect is_hurrying or F64(derived[i]) < simulated + 1.001
+    expect simulated - 1.0 < F64(derived[i]) < simulated + 1.001
   }
 }
 
@@ -156,4 +151,26 @@ test "one more participant never clears a corner sooner" (sketch: Sketch) {
   smaller = sketch.build("La Paz")
   larger = walking("La Paz", sketch.participants + 1, smaller.stops, sketch.pace)
   for i, tail in clearing_times(smaller) { expect clearing_times(larger)[i] >= tail }
+}
+
+test "landmarks that only divide a street change no tail" (sketch: Sketch) {
+  parts = each(2, 3, 7)
+
+  // Each of the sketch's streets is walked `parts` times over, with landmarks between or without.
+  stops = sketch.build("La Paz").stops
+  var whole: List<Stop> = [stops[0]], divided: List<Stop> = [stops[0]]
+  for i in 1..stops.size {
+    var head = whole[i - 1].head
+    for _ in 0..parts {
+      head += stops[i].head - stops[i - 1].head
+      divided.push(Stop { ..stops[i], head })
+    }
+
+    whole.push(Stop { ..stops[i], head, metres: stops[i].metres * parts })
+  }
+
+  with_more = clearing_times(walking("La Paz", sketch.participants, divided, sketch.pace))
+  for i, tail in clearing_times(walking("La Paz", sketch.participants, whole, sketch.pace)) {
+    expect with_more[i * parts] == tail
+  }
 }
