@@ -1,12 +1,11 @@
 # Notes
 
 ## Open questions about the spec
-- **Is a tail that's shown late acceptable?** We assume so, as the safe side. A tail that's catching up is given whole minutes for each street, and that adds up: over twenty streets of 90 m it cleared at 20:15, and over the same 1,800 m as one street at 20:00. That can mark a conflict that wouldn't happen.
 - **Will files be written by hand?** We take a file at its word. A "Catedral" with no `"fixed": true` can be moved by an offer.
 - **Should the program guard a file against what its user asks for?** We assume not. `p` overwrites the file that `--out` names, even another day's timetable.
 
 ## Rules that must always hold
-1. A crossing is occupied from the head's arrival until the last participant leaves it. The tail is never shown as clear too early, however narrow the streets.
+1. A crossing is occupied from the head's arrival until the last participant leaves it. A tail is never shown as clear before the last participant has left, nor a whole minute after, however narrow the streets and however many the landmarks.
 2. Whenever one procession reaches a crossing that is still occupied, it's marked as a conflict, and nothing else is.
 3. Times after midnight stay in order with the evening they belong to.
 4. A suggested change never moves a fixed time.
@@ -18,7 +17,7 @@
 - A timetable is one day and the next, with no change of the clocks. So Holy Thursday and the Madrugá share a file.
 - The cross walks each street at an even speed. Once it's home, the rest go in at the speed and width of the last street.
 - A procession's length comes from its participants and its row spacing alone, so allow for floats and bands in those.
-- A tail's time is rounded up to the minute, and a tail that's catching up is given whole minutes for each street. The next cross may arrive in the very minute that's shown as clear.
+- A tail's time is the moment when the last participant leaves, rounded up to the minute once. So two tails may look closer together than the pace allows, by less than a minute. The next cross may arrive in the very minute that's shown as clear.
 - The first cross to arrive holds a crossing. In a tie, the procession that clears sooner holds it, and then the one that's listed first.
 - A route that loops into its own tail is a conflict too.
 - Routes meet only at landmarks. Each conflict is measured against the timetable as written, and a wait isn't carried on to later stops.

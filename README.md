@@ -46,7 +46,7 @@ The cross keeps to its times. Everyone else follows as closely as they can, but 
 ### Proved
 The proofs are about calls that return. Only working out a procession's tails and shifting its departure are also proved never to panic or hang.
 
-- **Tails.** A tail clears in the first minute by which the cross has made room for everyone, they've had time to file through each narrow street ahead, and the last of them has walked from the landmark before at the stated pace. So it's never too early for those limits. Each street's walk is counted in whole minutes, so a tail that's catching up can be late by up to a minute for each street. That they describe a real crowd is only tested, against a simulation that walks every participant through the streets, at five row spacings.
+- **Tails.** The last participant leaves a landmark as soon as the cross has made room for everyone, they've had time to file through each narrow street ahead, and the last of them has walked from the landmark before at the stated pace. A tail is never before that exact moment, nor a whole minute after it, however many landmarks there are. That those limits describe a real crowd is only tested, against a simulation that walks every participant through the streets, at five row spacings. So is that dividing a street changes no tail.
 - **Conflicts.** Every stop has its own head and tail, and one landmark is one crossing. Two stops are a conflict exactly when they're at the same landmark and each cross arrives before the other's tail has cleared. Each conflict is listed once, with the right one waiting for the right number of minutes, and no stop is in conflict with itself. Looking up a stop's conflicts, as the screens and itineraries do, finds just those. Which spellings count as the same landmark is only tested.
 - **Offers are safe.** Applying one moves a departure by the minutes that it says, 20 at most. Nothing else changes but that route's times before its first fixed one, and no street needs more than the stated pace. Afterwards the conflict is gone, or is down to the shorter wait that was promised, and nobody has a new or a longer wait. An offer can't outlast the timetable that it was worked out for.
 - **Offers are found.** The changes that are tried are those in NOTES.md: each whole minute up to 20, earlier or later, kept up as far as each landmark before the first fixed time. One is ruled out as impossible only if the pace or the ends of the two days rule it out. If any would shorten the wait and lengthen no other, one that's as good is offered, for that brotherhood and in that direction, and the best comes first. Other ways to spread the minutes over a route aren't tried, so a change by hand may still help when nothing is offered.

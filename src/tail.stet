@@ -6,11 +6,14 @@
 //
 // A crowd is measured by how long it would be in single file, in centimetres. A street takes in its
 // own length of that for each person who can walk abreast.
-import ./procession { Abreast, Pace, Procession, Stop, walking_time }
+//
+// A moment is counted in ticks, and a tick is the time that a metre takes at the stated pace. So a
+// walk of any length is a whole number of them, and no rounding builds up along a route.
+import ./procession { Abreast, Procession, Stop }
 
 part proofs/tail
 
-// No passage takes this many minutes, which shows that the arithmetic can't overflow.
+// No passage takes this many ticks, which shows that the arithmetic can't overflow.
 const longest_passage = 1 << 50
 
 // Returns a time for each stop, rounded up to the minute.
@@ -22,32 +25,44 @@ pub fn clearing_times(procession: Procession) -> List<Int> {
   claim every i in 0..stops.size { result[i] > stops[i].head }
   claim every i in 0..stops.size { has_had_time_to_pass(procession, i, result[i]) }
   claim every i in 0..stops.size { has_room_ahead(procession, i, result[i]) }
-  claim every i in 0..stops.size { is_way_clear(procession, i, result[i]) }
 
-  // The tail doesn't have to run to keep up.
-  claim every i in 1..stops.size {
-    stops[i].metres <= procession.brotherhood.pace * (result[i] - result[i - 1])
-  }
-
-  // It's no later than it has to be. A minute sooner, it would be held up, or would have to run.
+  // The last participant has left by the minute that's shown, and hadn't a minute sooner.
+  claim every i in 0..stops.size { has_left(procession, i, moment_of(procession, result[i])) }
   claim every i in 0..stops.size {
-    not is_way_clear(procession, i, result[i] - 1)
-      or (i > 0 and stops[i].metres > procession.brotherhood.pace * (result[i] - 1 - result[i - 1]))
+    not has_left(procession, i, moment_of(procession, result[i] - 1))
   }
 
-  var tails = List<Int>()
-  for index, stop in procession.stops {
-    invariant every i in 0..index { tails[i] <= stops[i].head + longest_passage }
+  // Two tails look closer together than the pace allows by less than a minute, if at all.
+  claim every i in 1..stops.size {
+    stops[i].metres < procession.brotherhood.pace * (result[i] - result[i - 1] + 1)
+  }
 
-    var tail = when_way_is_clear(procession, index)
-    if tails.last() is some(previous) {
-      tail = max(tail, previous + walking_time(stop.metres, procession.brotherhood.pace))
+  pace = procession.brotherhood.pace
+  var tails = List<Int>(), left = 0
+  for index, stop in procession.stops {
+    invariant if index > 0 {
+      0 < left <= stops[index - 1].head * pace + longest_passage
+        and left <= tails[index - 1] * pace < left + pace
+        and every moment: Int { has_left(procession, index - 1, moment) == (moment >= left) }
     }
 
-    tails.push(tail)
+    clear = when_way_is_clear(procession, index)
+    left = if index == 0 { clear } else { max(clear, left + stop.metres) }
+    tails.push(left.ceil_div(pace))
+    proof clear_way_is_enough(procession, index, tails[index])
   }
 
   tails
+}
+
+spec fn moment_of(procession: Procession, time: Int) -> Int { time * procession.brotherhood.pace }
+
+// By this moment the way is clear, and the last participant has had time to walk here at full pace
+// since leaving the stop before.
+spec fn has_left(procession: Procession, index: Int, moment: Int) -> Bool {
+  if not (0 <= index < procession.stops.size) { return false }
+  is_way_clear(procession, index, moment)
+    and (index == 0 or has_left(procession, index - 1, moment - procession.stops[index].metres))
 }
 
 // By this time, everyone could have walked up to the stop, as many abreast as its street allows.
@@ -68,19 +83,19 @@ spec fn has_room_ahead(procession: Procession, index: Int, time: Int) -> Bool {
   }
 }
 
-// By this time, neither a narrow street nor the cross can still be holding anyone at the stop.
-spec fn is_way_clear(procession: Procession, index: Int, time: Int) -> Bool {
+// By this moment, neither a narrow street nor the cross can still be holding anyone at the stop.
+spec fn is_way_clear(procession: Procession, index: Int, moment: Int) -> Bool {
   every reached in 0..procession.stops.size {
     if index <= reached and left_behind(procession, index, reached) > 0 {
-      has_caught_up(procession, index, reached, time)
+      has_caught_up(procession, index, reached, moment)
     }
   }
 }
 
 // The crowd that was left behind when the cross reached a later stop has had time to follow it.
-spec fn has_caught_up(procession: Procession, index: Int, reached: Int, time: Int) -> Bool {
-  has_filed_through(procession, index, reached, time)
-    and has_cross_made_room(procession, index, reached, time)
+spec fn has_caught_up(procession: Procession, index: Int, reached: Int, moment: Int) -> Bool {
+  has_filed_through(procession, index, reached, moment)
+    and has_cross_made_room(procession, index, reached, moment)
 }
 
 // The crowd that can't have passed a stop yet, at the moment when the cross reaches a later one.
@@ -91,28 +106,29 @@ spec fn left_behind(procession: Procession, index: Int, reached: Int) -> Int {
 
 // Each street, from the stop's own to the one that the cross went into next, has had time to let
 // that crowd through at full pace.
-spec fn has_filed_through(procession: Procession, index: Int, reached: Int, time: Int) -> Bool {
+spec fn has_filed_through(procession: Procession, index: Int, reached: Int, moment: Int) -> Bool {
   stops = procession.stops
   since = stops.get(reached) else return false
   every gap in 0..stops.size {
     if index <= gap <= reached + 1 {
       left_behind(procession, index, reached)
-        <= (time - since.head) * (procession.brotherhood.pace * 100 * stops[gap].abreast)
+        <= (moment - moment_of(procession, since.head)) * (100 * stops[gap].abreast)
     }
   }
 }
 
 // If that crowd ends in the next street, the cross has gone far enough along it for all to fit. The
 // church takes any number, at the speed and width of the last street.
-spec fn has_cross_made_room(procession: Procession, index: Int, reached: Int, time: Int) -> Bool {
+spec fn has_cross_made_room(procession: Procession, index: Int, reached: Int, moment: Int) -> Bool {
   stops = procession.stops
   if not (0 <= reached < stops.size) or stops.size == 1 { return true }
 
   crowd = left_behind(procession, index, reached)
   street = min(reached + 1, stops.size - 1)
   room = stops[street].metres * 100 * stops[street].abreast
+  walk = moment_of(procession, stops[street].head) - moment_of(procession, stops[street - 1].head)
   (crowd > room and reached < street)
-    or crowd * (stops[street].head - stops[street - 1].head) <= (time - stops[reached].head) * room
+    or crowd * walk <= (moment - moment_of(procession, stops[reached].head)) * room
 }
 
 spec fn room_between(stops: [Stop], from: Int, to: Int) -> Int {
@@ -120,49 +136,49 @@ spec fn room_between(stops: [Stop], from: Int, to: Int) -> Int {
   room_between(stops, from, to - 1) + stops[to].metres * 100 * stops[to].abreast
 }
 
-// Returns when the streets from this stop onward let the last participant past it.
+// Returns the first tick at which the streets from this stop on let the last participant past it.
 fn when_way_is_clear(procession: Procession, index: Size) -> Int {
   require index < procession.stops.size
-  claim procession.stops[index].head < result <= longest_passage
-  claim has_had_time_to_pass(procession, index, result)
-  claim has_room_ahead(procession, index, result)
-  claim every time: Int { is_way_clear(procession, index, time) == (time >= result) }
+  claim 0 < result <= longest_passage
+  claim every moment: Int {
+    is_way_clear(procession, index, moment) == (moment >= result)
+  }
 
   stops = procession.stops
   pace = procession.brotherhood.pace
   var yet_to_pass = procession.brotherhood.participants * procession.brotherhood.spacing
   var narrowest = stops[index].abreast
-  var clear = stops[index].head + filing_time(yet_to_pass, narrowest, pace)
+  var clear = stops[index].head * pace + filing_time(yet_to_pass, narrowest)
 
   // Follow the cross until the streets behind it hold everyone.
   spec everyone = yet_to_pass
   for next in index + 1..stops.size {
     invariant 0 < yet_to_pass == everyone - room_between(stops, index, next - 1)
-    invariant every passed in 0..next { stops[passed].head <= stops[next - 1].head }
 
-    // `narrowest` is the least width so far, and `clear` the first minute that's late enough.
+    // `narrowest` is the least width so far, and `clear` the first tick that's late enough.
     invariant every gap in index..next { narrowest <= stops[gap].abreast }
     invariant any gap in index..next { narrowest == stops[gap].abreast }
-    invariant every time: Int {
-      if time >= clear {
-        every reached in index..next - 1 { has_caught_up(procession, index, reached, time) }
+    invariant every moment: Int {
+      if moment >= clear {
+        every reached in index..next - 1 { has_caught_up(procession, index, reached, moment) }
       }
     }
 
-    invariant every time: Int {
-      if time < clear { not is_way_clear(procession, index, time) }
+    invariant every moment: Int {
+      if moment < clear { not is_way_clear(procession, index, moment) }
     }
 
     street = stops[next]
-    entered = stops[next - 1].head
+    entered = stops[next - 1].head * pace
+    walk = street.head * pace - entered
     narrowest = min(narrowest, street.abreast)
     proof narrowest_decides(procession, index, next - 1, yet_to_pass, narrowest)
-    proof cross_decides(procession, index, next - 1, yet_to_pass, street, entered)
-    clear = max(clear, entered + filing_time(yet_to_pass, narrowest, pace))
+    proof cross_decides(procession, index, next - 1, yet_to_pass, street, walk)
+    clear = max(clear, entered + filing_time(yet_to_pass, narrowest))
     if yet_to_pass <= room_in(street) {
       prove every later in next..stops.size { room_between(stops, index, later) >= everyone }
 
-      return max(clear, entered + filling_time(yet_to_pass, street, entered))
+      return max(clear, entered + filling_time(yet_to_pass, street, walk))
     }
 
     yet_to_pass -= room_in(street)
@@ -171,24 +187,21 @@ fn when_way_is_clear(procession: Procession, index: Size) -> Int {
   // Once the cross is home, the rest go in at the speed that it kept in the last street.
   proof narrowest_decides(procession, index, stops.size - 1, yet_to_pass, narrowest)
   [.., before, home] = stops else return clear
-  proof cross_decides(procession, index, stops.size - 1, yet_to_pass, home, before.head)
+  arrived = home.head * pace
+  last_walk = arrived - before.head * pace
+  proof cross_decides(procession, index, stops.size - 1, yet_to_pass, home, last_walk)
   max(
     clear,
-    home.head + max(
-      filing_time(yet_to_pass, narrowest, pace),
-      filling_time(yet_to_pass, home, before.head),
-    ),
+    arrived + max(filing_time(yet_to_pass, narrowest), filling_time(yet_to_pass, home, last_walk)),
   )
 }
 
 fn room_in(street: Stop) -> Int { street.metres * 100 * street.abreast }
 
-// The minutes that a crowd takes to get through a gap at full pace.
-fn filing_time(crowd: Int, abreast: Abreast, pace: Pace) -> Int {
-  crowd.ceil_div(pace * 100 * abreast)
-}
+// The ticks that a crowd takes to get through a gap at full pace.
+fn filing_time(crowd: Int, abreast: Abreast) -> Int { crowd.ceil_div(100 * abreast) }
 
-// The minutes that a crowd takes to enter a street behind the cross, which set off at `entered`.
-fn filling_time(crowd: Int, street: Stop, entered: Int) -> Int {
-  (crowd * (street.head - entered)).ceil_div(room_in(street))
+// The ticks that a crowd takes to enter a street behind the cross, which needs `walk` to cover it.
+fn filling_time(crowd: Int, street: Stop, walk: Int) -> Int {
+  (crowd * walk).ceil_div(room_in(street))
 }
