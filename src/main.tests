@@ -210,3 +210,20 @@ test "p never overwrites the timetable, and says if it can't write" with scenari
 
   with_example(() => press(open(arguments), keys, message))
 }
+
+test "p leaves another day's timetable as it was" with scenarios {
+  with_example(() => {
+    write_file("monday.json", example_json)
+    press(open("sunday.json --out monday.json"), "x4p", "Printing would overwrite a timetable.")
+    expect read_file("monday.json") == example_json.utf8()
+  })
+}
+
+test "after a change, p replaces the itineraries that it wrote" with scenarios {
+  with_example(() => {
+    app = open("sunday.json --out sheets.txt")
+    press(app, "x4p", "Wrote 6 itineraries to sheets.txt")
+    press(app, "1Dy4p", "Wrote 5 itineraries to sheets.txt")
+    expect read_file("sheets.txt") == run_command("sunday.json --print").stdout
+  })
+}
