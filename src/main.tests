@@ -1,9 +1,11 @@
 // These tests run the real main on a simulated machine.
+import sim
 import extra/tui
 import server/scenarios {
-  CommandResult, HostProcess, becomes_true, main_host, read_file, write_file, run_command,
-  start_command,
+  CommandResult, HostProcess, becomes_true, main_host, read_file, read_file_bytes, write_file,
+  run_command, start_command,
 }
+import ./builders { Sketch, sketched }
 
 const example_json: [u8] = embed "../examples/palm-sunday.json"
 
@@ -225,5 +227,70 @@ test "after a change, p replaces the itineraries that it wrote" with scenarios {
     press(app, "x4p", "Wrote 6 itineraries to sheets.txt")
     press(app, "1Dy4p", "Wrote 5 itineraries to sheets.txt")
     expect read_file("sheets.txt") == run_command("sunday.json --print").stdout
+  })
+}
+
+test "p replaces a file just if it can't be opened" (sketches: List<Sketch>, cut: u16)
+    with scenarios {
+  saved = file_format.encode(sketched(sketches))
+  contents = each(
+    copy saved.bytes,
+    concat(["\u{feff}", saved.replace("\n", "\r\n")]),
+    copy saved.bytes[..cut % saved.size],
+    concat([saved, [0xff]]),
+  )
+
+  with_example(() => {
+    write_file("itineraries.txt", contents)
+    if run_command("itineraries.txt --print").exit_code == 0 {
+      press(open("day.json"), "4p", "Printing would overwrite a timetable.")
+      expect read_file_bytes("itineraries.txt") == contents
+    } else {
+      press(open("day.json"), "4p", "Wrote 6 itineraries")
+      expect read_file("itineraries.txt") == run_command("day.json --print").stdout
+    }
+  })
+}
+
+test "a crash or a failing disk doesn't let p destroy a timetable" with scenarios {
+  with_example(() => {
+    write_file("monday.json", example_json)
+    app = open("day.json --out monday.json")
+    _ = simulate(() => {
+      app.type_text("4pq")
+      app.wait_for_exit(60s)
+    })
+
+    expect read_file("monday.json") == example_json.utf8()
+  })
+}
+
+test "p doesn't destroy a timetable that another copy saves meanwhile" with scenarios {
+  operation = each(1..=40)
+  with_example(() => {
+    (printer, editor) = (open("day.json --out monday.json"), open("monday.json"))
+    (_, exit_code) = sim.pause_at_file_operation(
+      operation,
+      1m,
+      () => {
+        printer.type_text("4pq")
+        printer.wait_for_exit(2m)
+      },
+      _ => {
+        editor.type_text("tHoly Monday\rq")
+        editor.wait_for_exit(30s)
+      },
+    )
+
+    if operation == 40 { expect exit_code is none }  // So no operation was left out.
+
+    // If the itineraries got there first, the editor says that it couldn't save.
+    if exit_code is some(code) {
+      expect if code == 0 {
+        saved_title("monday.json") == "Holy Monday"
+      } else {
+        code == 1 and editor.terminal_output().contains(`"title": "Holy Monday"`)
+      }
+    }
   })
 }
