@@ -2,7 +2,6 @@
 
 ## Open questions about the spec
 - **Will files be written by hand?** We take a file at its word. A "Catedral" with no `"fixed": true` can be moved by an offer.
-- **Should the program guard a file against what its user asks for?** We assume not. `p` overwrites the file that `--out` names, even another day's timetable.
 
 ## Rules that must always hold
 1. A crossing is occupied from the head's arrival until the last participant leaves it. A tail is never shown as clear before the last participant has left, nor a whole minute after, however narrow the streets and however many the landmarks.
@@ -12,6 +11,7 @@
 5. A suggested change never asks a procession to walk faster than its stated pace.
 6. A suggested change shortens the wait that it's offered for, and makes no other wait longer. It never keeps a procession waiting where it didn't wait before, so it never hands a wait to another brotherhood, even a shorter one.
 7. What I've entered isn't lost: not by a crash, a full disk, a wrong key or a second copy of the program.
+8. Printing never destroys a timetable.
 
 ## Other rules
 - A timetable is one day and the next, with no change of the clocks. So Holy Thursday and the Madrugá share a file.
@@ -33,5 +33,6 @@
 - For each of a conflict's two processions, the best earlier and the best later departure are offered: the one that leaves the shortest wait, and then the smallest. An offer may only shorten the wait. With no fixed time, the whole route moves.
 - Undo goes back to when the program was started. A change that's made after undoing doesn't drop what was undone: `u` takes back the change, and `u` again brings back all that had been undone.
 - A file that's invalid, or that someone else has changed, is never overwritten. The screen says NOT SAVED, and `L` loads the other version. Work that's still unsaved at the end is printed on the terminal, with exit code 1.
+- `p` doesn't replace a file that it can't read, since that might be a timetable. Nor does it replace the open timetable's own file, even a damaged one, and there it says "Printing would overwrite the timetable."
 - A timetable that someone deletes or replaces after the last save needs no warning, and quitting doesn't save it again.
 - Numbers are limited only far beyond real use: 1,000,000 participants, 100 abreast, 100 m between rows, 1,000 m a minute and 1,000 km for a street.

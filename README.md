@@ -31,6 +31,8 @@ To try it, press `x` for an example of Palm Sunday (its routes and times are mad
 | `4` Itineraries | `p` writes them all to itineraries.txt, or to the file that `--out` names. |
 | Any | `u` undoes, `r` redoes and `q` quits. |
 
+`p` refuses to write over a timetable that the program can open. It replaces any other file without asking, even another day's timetable that has a mistake in it.
+
 ## Where routes meet
 
 Routes meet only at landmarks. If two routes share a street, give that street a landmark on both, or a meeting in it won't be marked.
@@ -60,4 +62,5 @@ The proofs are about calls that return. Only working out a procession's tails an
 - The screens, forms and itineraries: that each key does its job, and that what's drawn and printed is what was worked out.
 - Adding and deleting landmarks, and fixing a cathedral time as it's entered.
 - Reading and writing the file, and never overwriting someone else's. That includes a full disk, two copies at once, and a kill, a power cut or a failing disk in the middle of a save.
+- That printing never destroys a timetable, even on a failing disk or while another copy saves it.
 - A day of 70 brotherhoods with 60 landmarks each. A key then took about a twentieth of a second, though no test fails if it gets slower.

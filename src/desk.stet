@@ -71,7 +71,11 @@ fn Desk.print(edit self, path: Path, print_path: Path) {
     return @app.refuse("Printing would overwrite the timetable.")
   }
 
-  io.save(print_path, itinerary.for_all(@app.schedule))
+  sheets = itinerary.for_all(@app.schedule)
+  storage.write_unless_timetable(print_path, sheets) catch storage.HoldsTimetable(_) {
+    return @app.refuse("Printing would overwrite a timetable.")
+  }
+
   @app.notice = :done(
     "Wrote {count.with_noun("itinerary", "itineraries")} to {print_path.display()}, a page each."
   )

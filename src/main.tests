@@ -268,7 +268,7 @@ test "a crash or a failing disk doesn't let p destroy a timetable" with scenario
 test "p doesn't destroy a timetable that another copy saves meanwhile" with scenarios {
   operation = each(1..=40)
   with_example(() => {
-    (printer, editor) = (open("day.json --out monday.json"), open("monday.json"))
+    printer = open("day.json --out monday.json")
     (_, exit_code) = sim.pause_at_file_operation(
       operation,
       1m,
@@ -277,20 +277,23 @@ test "p doesn't destroy a timetable that another copy saves meanwhile" with scen
         printer.wait_for_exit(2m)
       },
       _ => {
-        editor.type_text("tHoly Monday\rq")
-        editor.wait_for_exit(30s)
+        // Only a copy that starts during the pause can run in it.
+        editor = start_command("monday.json", has_terminal: true)
+        if becomes_true(5s, () => screen(editor).contains("quit")) {
+          editor.type_text("tHoly Monday\rq")
+        }
+
+        editor.wait_for_exit(30s) else panic("the editor didn't end")
       },
     )
 
     if operation == 40 { expect exit_code is none }  // So no operation was left out.
 
-    // If the itineraries got there first, the editor says that it couldn't save.
-    if exit_code is some(code) {
-      expect if code == 0 {
-        saved_title("monday.json") == "Holy Monday"
-      } else {
-        code == 1 and editor.terminal_output().contains(`"title": "Holy Monday"`)
-      }
+    // If the itineraries got there first, the editor doesn't claim to have saved.
+    if exit_code == 0 {
+      expect saved_title("monday.json") == "Holy Monday"
+    } else {
+      expect read_file("monday.json") == run_command("day.json --print").stdout
     }
   })
 }

@@ -12,6 +12,7 @@ pub type Storage { may_hold: List<Frozen<Timetable>> }
   claim not @may_hold.is_empty()
 
 pub data ChangedElsewhere {}
+pub data HoldsTimetable {}
 
 // Returns none if there's no such file yet.
 pub fn load(path: Path) -> Timetable? {
@@ -47,4 +48,21 @@ pub fn Storage.save(edit self, path: Path, timetable: Timetable) {
 
 fn Storage.knows(self, timetable: Timetable) -> Bool {
   @may_hold.any(version => version.value == timetable)
+}
+
+// Writes any other text, unless that would replace a timetable.
+pub fn write_unless_timetable(path: Path, text: Str) {
+  // A device, such as a printer, holds no timetable, and reading one might never end.
+  if io.stat(path) is some(stat) and stat.kind is not :file { return io.save(path, text) }
+
+  // This takes turns with saves, so that none can come between the look and the write.
+  io.update(path, wait: longest_wait, contents => {
+    if contents is some(bytes) and is_timetable(bytes) { fail HoldsTimetable {} }
+    copy text.bytes
+  })
+}
+
+fn is_timetable(bytes: [u8]) -> Bool {
+  _ = file_format.decode(bytes) catch _ { return false }
+  true
 }
