@@ -1,5 +1,5 @@
 import ./builders { Pair, Sketch, fixed, heads, pair, sketched, stop, timetable_of, waits, walking }
-import ./driver { Driver, down, erase, escape }
+import ./driver { Driver, down, erase, escape, right }
 import ./file_format
 import ./procession
 import ./timetable { Timetable }
@@ -183,4 +183,27 @@ test "no run of +, - and offers moves a fixed time" (a: Sketch, b: Sketch, actio
   var driver = Driver.new(timetable)
   for action in actions { _ = driver.press(action.keys) }
   expect fixed_times(driver.app.schedule.timetable) == fixed_times(timetable)
+}
+
+// A file that was written by hand. `fixed` is what each of its two stops ends with.
+fn at_the_cathedral(fixed: Str) -> Driver {
+  entries = [("La Paz", "21:00"), ("La Cena", "21:20")].map(((name, head)) => """
+    \{"name": "{name}", "participants": 800, "row_spacing_cm": 150, "metres_per_minute": 20,
+     "stops": [\{"landmark": "Catedral", "head": "{head}", "metres": 0, "abreast": 2{fixed}\}]\}
+    """)
+  Driver.new(file_format.decode(`{"processions": [` + entries.join(",") + "]\}"))
+}
+
+test "a cathedral time that a file doesn't mark is fixed, and no offer moves it" {
+  var driver = at_the_cathedral("")
+  expect driver.press("").contains("21:00*") and driver.press(right).contains("21:20*")
+  expect driver.press("2").contains("21:20 Catedral La Cena La Paz 10 min")
+  _ = driver.press("\r")
+  expect driver.app.offers is some(offers) and offers.changes.is_empty()
+}
+
+test "a cathedral time that a file says is free can be moved" {
+  var driver = at_the_cathedral(`, "fixed": false`)
+  expect not driver.press("").contains("*") and not driver.press(right).contains("*")
+  expect driver.press("2\r").contains("La Cena leaves 10 min later: no wait")
 }
