@@ -1,4 +1,6 @@
-import ./builders { Sketch, sketched }
+import unicode
+import ./builders { Sketch, sketched, timetable_of, walking }
+import ./form { Form }
 
 fn refusal(find: Str, replacement: Str) -> Text {
   _ = decode(example_json.replace(find, replacement)) catch e { return e.reason }
@@ -33,3 +35,37 @@ test "a damaged file is read or refused, and never crashes" (position: u16, byte
   damaged[position % damaged.size] = byte
   _ = decode(damaged) catch _ { return }
 }
+
+// A route of one stop, as someone might write it by hand. `fixed` is what the stop ends with.
+fn written(landmark: Str, fixed: Str) -> Timetable {
+  decode("""
+    \{"processions": [\{
+      "name": "La Paz", "participants": 800, "row_spacing_cm": 100, "metres_per_minute": 50,
+      "stops": [
+        \{"landmark": {json.quote(landmark)}, "head": "21:00", "metres": 0, "abreast": 2{fixed}\}
+      ]
+    \}]\}
+    """)
+}
+
+fn some_landmark(before: Name?, after: Name?) -> Text {
+  word = each("Catedral", "CATHEDRAL", "catédral", "Cate-dral", "Campana", "Cátedra")
+  unicode.trim("{before else ""} {word} {after else ""}")
+}
+
+test "a stop that doesn't say if it's fixed is as the form makes it" (before: Name?, after: Name?) {
+  landmark = some_landmark(before, after)
+  empty = timetable_of([walking("La Paz", 800, [])])
+  var typed = Form.for_stop(empty, 0, 0, is_new: true)
+  for i, text in [landmark, "21:00", "2"] { typed.entries[i].text = text }
+  expect written(landmark, "") == typed.apply(empty)
+}
+
+test "a stop that does say is taken at its word, and saved so" (before: Name?, after: Name?) {
+  is_fixed = each(true, false)
+  timetable = written(some_landmark(before, after), ", \"fixed\": {is_fixed}")
+  expect timetable.processions[0].stops[0].is_fixed == is_fixed
+  expect decode(encode(timetable)) == timetable
+}
+
+expect written("Catedral", `, "fixed": null`) fails Unreadable { .. }
