@@ -1,7 +1,7 @@
 # Notes
 
 ## Open questions about the spec
-- **Will files be written by hand?** We take a file at its word. A "Catedral" with no `"fixed": true` can be moved by an offer.
+None.
 
 ## Rules that must always hold
 1. A crossing is occupied from the head's arrival until the last participant leaves it. A tail is never shown as clear before the last participant has left, nor a whole minute after, however narrow the streets and however many the landmarks.
@@ -12,6 +12,7 @@
 6. A suggested change shortens the wait that it's offered for, and makes no other wait longer. It never keeps a procession waiting where it didn't wait before, so it never hands a wait to another brotherhood, even a shorter one.
 7. What I've entered isn't lost: not by a crash, a full disk, a wrong key or a second copy of the program.
 8. Printing never destroys a timetable.
+9. Every file that opened before still opens, and one that the program saved keeps the same times fixed.
 
 ## Other rules
 - A timetable is one day and the next, with no change of the clocks. So Holy Thursday and the Madrugá share a file.
@@ -26,6 +27,7 @@
 - Times that are out of order, or that need more than the stated pace, are refused, whether they're typed or in a file. So is a street of no length.
 - A typed time goes on the day that puts it within twelve hours of the stop before. A new departure from 00:00 to 05:59 is after midnight, and an edited one stays within twelve hours of where it was. `+0` or `+1` after a time overrides this. In a file, a time with no `+1` is on the day itself.
 - A landmark that's added between two others divides their street. Deleting one joins its two streets, at the narrower width.
+- A stop in a file that has no `"fixed"` is taken as the form would take it: fixed if it's the cathedral, and otherwise free. `"fixed": false` means free.
 - A fixed time can still be changed in its form, but not by `+` or `-`.
 - A small change is 20 minutes at most, earlier or later.
 - A suggested change moves only the departure and the times before the first fixed one, so nothing is offered once both processions are past a fixed time. The owner wants more changes tried, and not only of the departure, but will ask for that separately. Until then, leave the search as it is.

@@ -24,7 +24,7 @@ To try it, press `x` for an example of Palm Sunday (its routes and times are mad
 |-|-|
 | `1` Routes | `←` `→` choose a brotherhood. `n` adds one, `b` edits its details and `D` removes it. `t` names the day. |
 | | `↑` `↓` choose a landmark. `a` adds one after it, Enter edits it and `d` deletes it. |
-| | `f` fixes or frees its time. A landmark with "Catedral" or "Cathedral" in its name is fixed as you enter it. |
+| | `f` fixes or frees its time. A landmark with "Catedral" or "Cathedral" in its name is fixed as you enter it, and in a file that doesn't say `"fixed": false`. |
 | | `+` and `-` move its time by a minute, along with the later ones up to the next fixed time. |
 | `2` Conflicts | Enter offers departure changes. `w` and `b` go to the waiting and the blocking route. |
 | `3` Crossings | A chart of who holds each shared crossing, and when. |
@@ -60,7 +60,7 @@ The proofs are about calls that return. Only working out a procession's tails an
 
 ### Only tested
 - The screens, forms and itineraries: that each key does its job, and that what's drawn and printed is what was worked out.
-- Adding and deleting landmarks, and fixing a cathedral time as it's entered.
+- Adding and deleting landmarks, and fixing a cathedral time as it's entered or read from a file.
 - Reading and writing the file, and never overwriting someone else's. That includes a full disk, two copies at once, and a kill, a power cut or a failing disk in the middle of a save.
 - That printing never destroys a timetable, even on a failing disk or while another copy saves it.
 - A day of 70 brotherhoods with 60 landmarks each. A key then took about a twentieth of a second, though no test fails if it gets slower.

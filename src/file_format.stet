@@ -4,7 +4,7 @@ import ./clock
 import ./procession {
   Abreast, Brotherhood, Metres, Name, Pace, Participants, Procession, Spacing, Stop,
 }
-import ./timetable { Timetable }
+import ./timetable { Timetable, is_cathedral }
 
 data SavedTimetable { title: Name? = none, processions: List<SavedProcession> }
 SavedTimetable is Json { is_saved = true }
@@ -22,6 +22,12 @@ SavedProcession is Json
 // `head` always names its day, as in 00:30+1, so that reading it takes no guess.
 data SavedStop { landmark: Name, head: Text, metres: Metres, abreast: Abreast, fixed: Bool = false }
 SavedStop is Json
+
+// Whether each stop says that it's fixed or free. The program always writes that, but a person may
+// leave it out, and a SavedStop reads that as false, which saved/ doesn't allow to change.
+data Marks is Json { processions: List<RouteMarks> }
+data RouteMarks is Json { stops: List<StopMark> }
+data StopMark is Json { fixed: Bool? }
 
 pub data Unreadable { reason: Text }
 
@@ -44,11 +50,15 @@ pub fn encode(timetable: Timetable) -> Text {
 }
 
 pub fn decode(bytes: [u8]) -> Timetable {
-  saved = json.decode_saved<SavedTimetable>(bytes) catch e { fail Unreadable { reason: "{e}" } }
+  (saved, marks) = (json.decode_saved<SavedTimetable>(bytes), json.decode<Marks>(bytes)) catch e {
+    fail Unreadable { reason: "{e}" }
+  }
+
   var timetable = Timetable.new()
   timetable.title = saved.title
   for index, entry in saved.processions {
-    timetable.put(index, entry.to_procession()) catch timetable.NameTaken(taken) {
+    procession = entry.to_procession(marks.processions[index])
+    timetable.put(index, procession) catch timetable.NameTaken(taken) {
       fail Unreadable { reason: taken.message() }
     }
   }
@@ -56,9 +66,9 @@ pub fn decode(bytes: [u8]) -> Timetable {
   timetable
 }
 
-fn SavedProcession.to_procession(self) -> Procession {
+fn SavedProcession.to_procession(self, marks: RouteMarks) -> Procession {
   var stops = List<Stop>()
-  for stop in @stops {
+  for index, stop in @stops {
     head = clock.from_label(stop.head) else fail Unreadable {
       reason: "{@name}: the time at {stop.landmark} has to be like 21:30 or 00:30+1.",
     }
@@ -68,7 +78,7 @@ fn SavedProcession.to_procession(self) -> Procession {
       head,
       metres: stop.metres,
       abreast: stop.abreast,
-      is_fixed: stop.fixed,
+      is_fixed: marks.stops[index].fixed else is_cathedral(stop.landmark),
     })
   }
 

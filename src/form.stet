@@ -4,7 +4,7 @@ import ./clock { Time }
 import ./procession {
   Abreast, Brotherhood, Metres, Name, Pace, Participants, Procession, Spacing, Stop,
 }
-import ./timetable { Timetable, landmark_key }
+import ./timetable { Timetable, is_cathedral }
 
 pub table Field | label: Str         | wanted: Str {
   title         | "Day"              | "a title, such as Palm Sunday"
@@ -164,11 +164,6 @@ fn Form.rerouted(self, before: Procession, index: Size, is_new: Bool) -> Process
 fn starts_fixed(landmark: Str, replaced: Stop?) -> Bool {
   stop = replaced else return is_cathedral(landmark)
   stop.is_fixed or (is_cathedral(landmark) and not is_cathedral(stop.landmark))
-}
-
-fn is_cathedral(landmark: Str) -> Bool {
-  key = landmark_key(landmark)
-  key.contains("catedral") or key.contains("cathedral")
 }
 
 pub fn Form.text(self, field: Field) -> Str {

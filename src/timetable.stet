@@ -26,6 +26,11 @@ fn is_punctuation(char: Char) -> Bool {
   char is '´' | '`' or unicode.category(char).label.starts_with("P")
 }
 
+pub fn is_cathedral(landmark: Str) -> Bool {
+  key = landmark_key(landmark)
+  key.contains("catedral") or key.contains("cathedral")
+}
+
 pub fn Timetable.new() -> Timetable { Timetable {} }
 
 // Replaces the procession at this index, or adds one if the index is just past the end.
