@@ -101,3 +101,18 @@ test "a cathedral time is fixed without being asked, until it's freed" {
   expect driver.press(entry).contains("23:59*")
   expect not driver.press("f\r\r").contains("23:59*")
 }
+
+test "a number may be typed with commas, as its hint shows it" {
+  (typed, meant) = each(("3,000", 3000), ("1,000,000", 1_000_000))
+  var driver = with_a_church("22:00")
+  _ = driver.press("b\t{erase}{typed}\raCampana\r2300\r1,050\r2\r")
+  saved = file_format.encode(driver.app.schedule.timetable)
+  expect saved.contains("\"participants\": {meant},") and saved.contains(`"metres": 1050,`)
+}
+
+test "any other comma is refused, and so is a full stop" {
+  typed = each("1,5", "30,00", ",300", "3000,", "3.000", "1,000,001", "0,500", "1000,000", "3,,000")
+  var driver = with_a_church("22:00")
+  expect driver.press("b\t{erase}{typed}\r").contains("enter a whole number from 1 to 1,000,000.")
+  expect driver.app.processions()[0].brotherhood.participants == 1200
+}
