@@ -1,6 +1,7 @@
-import ./builders { heads }
+import ./builders { heads, stop, timetable_of, walking }
 import ./driver { Driver, down, erase, escape, left }
 import ./file_format
+import ./form { Field, Form }
 import ./timetable { Timetable }
 
 fn with_a_church(departure: Str) -> Driver {
@@ -115,4 +116,50 @@ test "any other comma is refused, and so is a full stop" {
   var driver = with_a_church("22:00")
   expect driver.press("b\t{erase}{typed}\r").contains("enter a whole number from 1 to 1,000,000.")
   expect driver.app.processions()[0].brotherhood.participants == 1200
+}
+
+// Returns the timetable once this is typed into a field of its form, or none if it's refused.
+fn entered(field: Field, typed: Str) -> Timetable? {
+  route = [stop("Church", "18:00"), stop("Campana", "23:00+1", 1)]
+  before = timetable_of([walking("La Paz", 100, route, pace: 1000)])
+  var form = if field is :metres | :abreast {
+    Form.for_stop(before, 0, 1, is_new: false)
+  } else {
+    Form.for_brotherhood(before, 0)
+  }
+
+  for edit entry in form.entries {
+    if entry.field == field { entry.text = typed }
+  }
+
+  form.apply(before) catch _ { none }
+}
+
+test "in any field, commas are ignored just where they group threes" {
+  (field, number) = each(
+    (Field.participants, "1000000"),
+    (Field.participants, "+123456"),
+    (Field.spacing, "10000"),
+    (Field.pace, "1000"),
+    (Field.metres, "1000000"),
+    (Field.metres, "1050"),
+    (Field.abreast, "100"),
+  )
+
+  plain = entered(field, number)
+  expect plain is not none
+
+  // Each bit of `gaps` puts a comma before, between or after the characters.
+  for gaps in 1..1 << (number.size + 1) {
+    var typed = ""
+    for at in 0..=number.size {
+      if ((gaps >> at) & 1) == 1 { typed.add(",") }
+      if at < number.size { typed.add(number[at..at + 1]) }
+    }
+
+    groups = typed.trim_prefix("+").split(',').list()
+    is_in_threes = 1 <= groups[0].size <= 3 and groups[1..].all(group => group.size == 3)
+    expect (typed, entered(field, typed)) == (typed, if is_in_threes { plain } else { none })
+    expect entered(field, typed.replace(",", ".")) is none
+  }
 }
