@@ -37,4 +37,5 @@ None.
 - A file that's invalid, or that someone else has changed, is never overwritten. The screen says NOT SAVED, and `L` loads the other version. Work that's still unsaved at the end is printed on the terminal, with exit code 1.
 - `p` doesn't replace a file that it can't read, since that might be a timetable. Nor does it replace the open timetable's own file, even a damaged one, and there it says "Printing would overwrite the timetable."
 - A timetable that someone deletes or replaces after the last save needs no warning, and quitting doesn't save it again.
+- A typed number may have commas that group its digits in threes, as in 3,000. Any other comma, and any full stop, is refused, since 1,5 may mean one and a half. So is a comma in a number that starts with 0, as in 0,500.
 - Numbers are limited only far beyond real use: 1,000,000 participants, 100 abreast, 100 m between rows, 1,000 m a minute and 1,000 km for a street.

@@ -173,7 +173,13 @@ pub fn Form.text(self, field: Field) -> Str {
 
 fn Form.name(self, field: Field) -> Name { Name.of(Text(@text(field))) else fail unusable(field) }
 
-fn Form.number(self, field: Field) -> Int { @text(field).to_int() else fail unusable(field) }
+fn Form.number(self, field: Field) -> Int { parse_number(@text(field)) else fail unusable(field) }
+
+// Commas have to group the digits in threes, since 1,5 or 0,500 may be meant as a fraction.
+fn parse_number(text: Str) -> Int? {
+  number = try text.replace(",", "").to_int()
+  if text.contains(",") and text.trim_prefix("+") != number.with_commas() { none } else { number }
+}
 
 fn unusable(field: Field) -> Refusal {
   Refusal { field, message: "{field.label}: enter {field.wanted}." }
