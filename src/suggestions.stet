@@ -141,6 +141,7 @@ pub fn for_conflict(schedule: Schedule, conflict: Conflict) -> List<Suggestion> 
 
   var offers = List<Suggestion>()
   for done, index in involved {
+    // Each procession that's done has its best offer in both directions.
     invariant every earlier in involved[..done] {
       every direction: Direction { has_best(schedule, conflict, offers, earlier, direction) }
     }
