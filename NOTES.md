@@ -34,7 +34,7 @@ None.
 - A suggested change stays the same minutes off the old times as far as some landmark, and from there eases back to the first fixed time. A late start is made up in proportion to the minutes that each street has to spare, and an early one is spent in proportion to the minutes that each takes. Each such landmark is tried, but no other way of easing back.
 - For each of a conflict's two processions, the best earlier and the best later departure are offered: the one that leaves the shortest wait, and then the smallest. An offer may only shorten the wait. With no fixed time, the whole route moves.
 - Undo goes back to when the program was started. A change that's made after undoing doesn't drop what was undone: `u` takes back the change, and `u` again brings back all that had been undone.
-- A file that's invalid, or that someone else has changed, is never overwritten. The screen says NOT SAVED, and `L` loads the other version. Work that's still unsaved at the end is printed on the terminal, with exit code 1.
+- A save never overwrites a file that's invalid, or that someone else has changed. The screen says NOT SAVED, and `L` loads the other version. Work that's still unsaved at the end is printed on the terminal, with exit code 1.
 - `p` doesn't replace a file that it can't read, since that might be a timetable. Nor does it replace the open timetable's own file, even a damaged one, and there it says "Printing would overwrite the timetable."
 - A timetable that someone deletes or replaces after the last save needs no warning, and quitting doesn't save it again.
 - A typed number may have commas that group its digits in threes, as in 3,000. Any other comma, and any full stop, is refused, since 1,5 may mean one and a half. So is a comma in a number that starts with 0, as in 0,500.

@@ -31,7 +31,7 @@ To try it, press `x` for an example of Palm Sunday (its routes and times are mad
 | `4` Itineraries | `p` writes them all to itineraries.txt, or to the file that `--out` names. |
 | Any | `u` undoes, `r` redoes and `q` quits. |
 
-`p` refuses to write over a timetable that the program can open. It replaces any other file without asking, even another day's timetable that has a mistake in it.
+`p` refuses to write over a timetable that the program can open. Any other file that it can read is replaced without asking, even another day's timetable that has a mistake in it.
 
 ## Where routes meet
 
