@@ -7,12 +7,14 @@ None.
 1. A crossing is occupied from the head's arrival until the last participant leaves it. A tail is never shown as clear before the last participant has left, nor a whole minute after, however narrow the streets and however many the landmarks.
 2. Whenever one procession reaches a crossing that is still occupied, it's marked as a conflict, and nothing else is.
 3. Times after midnight stay in order with the evening they belong to.
-4. A suggested change never moves a fixed time.
-5. A suggested change never asks a procession to walk faster than its stated pace.
-6. A suggested change shortens the wait that it's offered for, and makes no other wait longer. It never keeps a procession waiting where it didn't wait before, so it never hands a wait to another brotherhood, even a shorter one.
+4. No offer or plan moves a fixed time.
+5. No offer or plan asks a procession to walk faster than its stated pace.
+6. An offer shortens the wait that it's offered for. No offer or plan makes a wait longer, or keeps a procession waiting where it didn't wait before, so none hands a wait to another brotherhood, even a shorter one.
 7. What I've entered isn't lost: not by a crash, a full disk, a wrong key or a second copy of the program.
 8. Printing never destroys a timetable.
 9. Every file that opened before still opens, and one that the program saved keeps the same times fixed.
+10. However its changes add up, a plan moves no time by more than 20 minutes.
+11. Applying a plan does exactly what it showed, and nothing changes until then.
 
 ## Other rules
 - A timetable is one day and the next, with no change of the clocks. So Holy Thursday and the Madrugá share a file.
@@ -30,9 +32,15 @@ None.
 - A stop in a file that has no `"fixed"` is taken as the form would take it: fixed if it's the cathedral, and otherwise free. `"fixed": false` means free.
 - A fixed time can still be changed in its form, but not by `+` or `-`.
 - A small change is 20 minutes at most, earlier or later.
-- A suggested change moves only the departure and the times before the first fixed one, so nothing is offered once both processions are past a fixed time. The owner wants more changes tried, and not only of the departure, but will ask for that separately. Until then, leave the search as it is.
-- A suggested change stays the same minutes off the old times as far as some landmark, and from there eases back to the first fixed time. A late start is made up in proportion to the minutes that each street has to spare, and an early one is spent in proportion to the minutes that each takes. Each such landmark is tried, but no other way of easing back.
-- For each of a conflict's two processions, the best earlier and the best later departure are offered: the one that leaves the shortest wait, and then the smallest. An offer may only shorten the wait. With no fixed time, the whole route moves.
+- A change is of one of two kinds. A departure change moves the times before the first fixed one, or the whole route if none is fixed. A stretch change moves one or more landmarks in a row by the same minutes, anywhere on the route, and other times the same way by as little as the pace needs. Neither may go outside the two days.
+- A departure change stays the same minutes off the old times as far as some landmark, and from there eases back to the first fixed time. A late start is made up in proportion to the minutes that each street has to spare, and an early one is spent in proportion to the minutes that each takes. Each such landmark is tried, but no other way of easing back.
+- For each of a conflict's two processions, the best earlier and the best later change are offered. The best leaves the shortest wait, and then moves by the fewest minutes. In a tie a departure change wins, then the fewest minutes added up over all the times that move, and then the stretch that starts first. An offer may only shorten the wait.
+- The offers are listed by the wait that they leave, and then by their minutes. In a tie the waiting procession's come first, and an earlier change before a later one.
+- An offer names its stretch's first landmark, even if times before that move too. If it doesn't fit on its row, the brotherhood's name is cut short, and then the landmark's.
+- A plan is made of changes of both kinds, each the smallest that gives its gain: the fewest minutes, and then the fewest added up over all the times that move. So unlike an offer, it doesn't move a whole route where one landmark would do.
+- A plan goes round the brotherhoods in the order that they're listed. At each, it takes the change that cuts that brotherhood's conflicts by the most minutes, unless the other party to the first conflict that this eases has a better one. So the same timetable always gets the same plan.
+- A plan stops only when no single change would shorten a wait, lengthen none and leave every time within 20 minutes of where it stood when `s` was pressed. A brotherhood that's in no conflict keeps all its times.
+- For 10 brotherhoods of 30 landmarks, offers appear within a second and a plan within ten. While a search goes on, the screen says that it's working, Esc gives up, and other keys but Ctrl-C do nothing.
 - Undo goes back to when the program was started. A change that's made after undoing doesn't drop what was undone: `u` takes back the change, and `u` again brings back all that had been undone.
 - A save never overwrites a file that's invalid, or that someone else has changed. The screen says NOT SAVED, and `L` loads the other version. Work that's still unsaved at the end is printed on the terminal, with exit code 1.
 - `p` doesn't replace a file that it can't read, since that might be a timetable. Nor does it replace the open timetable's own file, even a damaged one, and there it says "Printing would overwrite the timetable."
