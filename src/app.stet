@@ -226,7 +226,7 @@ pub fn App.accept(edit self) {
 
   offers = @offers.take() else panic("nothing is on offer")
   offer = offers.changes[@offer]
-  (@procession, @stop) = (offer.index, 0)
+  (@procession, @stop) = (offer.index, offer.way.first())
   @reroute(_ => offer.changed)
   proof suggestions.keeps_its_promise(before, @schedule, offers.conflict, offer)
   @notice = :done("{offer.summary()}. Press u to undo.")

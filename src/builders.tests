@@ -30,6 +30,29 @@ pub fn heads(procession: Procession) -> Text {
   procession.stops.map(stop => clock.label(stop.head)).join(" ")
 }
 
+// A route that's written as "Catedral 20:00*, Arenal 20:50 450", for a brotherhood that walks in
+// pairs, 150 cm apart and at up to 30 m a minute. A street is 300 m unless it says otherwise.
+pub fn in_pairs(name: Name, route: Str, participants: Participants = 400) -> Procession {
+  var stops = List<Stop>()
+  for entry in route.split(',') {
+    words = entry.words().list()
+    length = words.get(2) else if stops.is_empty() { "0" } else { "300" }
+    metres = Metres(length.to_int() else panic("{length} isn't a length"))
+    free = stop(Name(words[0]), words[1].trim_suffix("*"), metres)
+    stops.push(Stop { ..free, is_fixed: words[1].ends_with("*") })
+  }
+
+  walking(name, participants, stops, pace: 30, spacing: 150)
+}
+
+// La Cena waits 10 minutes for La Paz at Arenal, after both have left the cathedral.
+pub fn on_the_way_home(terceros: Str = "21:10") -> List<Procession> {
+  [
+    in_pairs("La Paz", "Catedral 20:00*, Postigo 20:20, Arenal 20:40, Porvenir 21:00"),
+    in_pairs("La Cena", "Catedral 20:20*, Arenal 20:50 450, Terceros {terceros}"),
+  ]
+}
+
 // Leaves by a narrow door and goes 1,800 m along an avenue, where the tail hurries to catch up.
 pub fn along_an_avenue(streets: Int) -> Procession {
   var stops: List<Stop> = [stop("Porvenir", "18:00", abreast: 1)]

@@ -1,4 +1,4 @@
-// The day's conflicts, and the departure changes that are offered for each.
+// The day's conflicts, and the changes that are offered for each.
 import unicode
 import extra/term_ui as ui
 import ./app { App, Offers }
@@ -13,8 +13,16 @@ import ./timeline
 // More would push the dialog's keys off a screen of 24 rows.
 const max_times_shown = 10
 
-// On a narrow screen, an offer keeps at least this much of its brotherhood's name.
+// On a narrow screen, an offer keeps at least this much of its brotherhood's name, and its
+// landmark's.
 const min_name_width = 12
+
+// Only some ways of spreading a change over a route are tried, so this can't say that none helps.
+const why_nothing: Text = """
+  None of the changes that were tried, of up to {departure.max_minutes} min anywhere on either route, shortens this wait without moving a fixed time, exceeding a pace or lengthening another wait.
+
+  A change by hand may still help. Close this, and press w or b.
+  """
 
 const columns = [
   ui.TableColumn { title: "Time", width: :fixed(7) },
@@ -80,11 +88,11 @@ fn offers_dialog(edit app: App) {
   ui.dialog(
     "offers",
     "Changes for {cell(schedule, conflict, 1)}",
-    width: :fixed(72),
+    width: :fixed(80),
     gap: 1,
     () => {
       if offers.is_empty() {
-        ui.text(why_nothing(schedule, conflict))
+        ui.text(why_nothing)
         ui.label("Esc close", style: styles.muted)
       } else {
         app.offer = ui.list(
@@ -108,12 +116,22 @@ fn offers_dialog(edit app: App) {
   )
 }
 
-// If it doesn't all fit, it's the name that's cut short.
+// If it doesn't all fit, it's the brotherhood's name that's cut short, and then the landmark's.
 fn headline(offer: Suggestion, width: Size) -> Text {
   effect = if offer.wait_left == 0 { "no wait" } else { "the wait falls to {offer.wait_left} min" }
-  rest = " {offer.action()}: {effect}"
-  unicode.truncate(offer.changed.brotherhood.name, max(width - rest.size, min_name_width)) + rest
+  name = offer.changed.brotherhood.name
+  var rest = " {offer.amount()}: {effect}"
+  if offer.landmark() is some(landmark) {
+    taken = min(unicode.display_width(name), min_name_width) + " reaches ".size + rest.size
+    rest = " reaches {shortened(landmark, width - taken)}{rest}"
+  } else {
+    rest = " leaves{rest}"
+  }
+
+  shortened(name, width - unicode.display_width(rest)) + rest
 }
+
+fn shortened(name: Str, room: Int) -> Text { unicode.truncate(name, max(room, min_name_width)) }
 
 fn new_times(schedule: Schedule, offer: Suggestion) -> Text {
   var lines = List<Text>()
@@ -134,19 +152,4 @@ fn new_times(schedule: Schedule, offer: Suggestion) -> Text {
     "No fixed time moves, and no street is walked above {offer.changed.brotherhood.pace} m/min."
   )
   lines.join("\n")
-}
-
-// Only some ways of spreading a change over a route are tried, so this can't say that none helps.
-fn why_nothing(schedule: Schedule, conflict: Conflict) -> Text {
-  is_out_of_reach = [conflict.holder, conflict.waiter].all(
-    passage => passage.stop
-      >= departure.movable_stops(schedule.timetable.processions[passage.procession])
-  )
-  reason = if is_out_of_reach {
-    "Both have reached a fixed time by this crossing, and none of the departure changes that were tried helps."
-  } else {
-    "None of the departure changes that were tried, of up to {departure.max_minutes} min, shortens this wait without moving a fixed time, exceeding a pace or lengthening another wait."
-  }
-
-  "{reason}\n\nA change by hand may still help. Close this, and press w or b."
 }

@@ -1,7 +1,11 @@
-import ./builders { Pair, Sketch, fixed, heads, pair, sketched, stop, timetable_of, waits, walking }
+import ./builders {
+  Pair, Sketch, fixed, heads, in_pairs, on_the_way_home, pair, sketched, stop, timetable_of, waits,
+  walking,
+}
 import ./driver { Driver, down, erase, escape, right }
 import ./file_format
-import ./procession
+import ./procession { Procession }
+import ./schedule { Schedule }
 import ./timetable { Timetable }
 
 test "conflicts are listed in order, with a picture of the selected one" {
@@ -28,24 +32,102 @@ test "an offer shows its new times, and changes nothing until it's applied" {
   expect driver.press("u").contains("3 conflicts")
 }
 
-test "a conflict that no departure can change is explained, and solved by hand" {
+test "a conflict that no departure can change is offered a change beyond the crossing" {
   var driver = Driver.example()
-  expect driver.press("2\r\r\r\r\r").contains("Both have reached a fixed time")
-  expect driver.press("\r" + escape + "b").contains("Catedral: takes 67 min")
+  expect offers_on(driver.press("2" + down + down + "\r"))
+    == ["La Amargura reaches Salvador 2 min earlier: no wait"]
+  expect driver.press("\r").contains("La Amargura reaches Salvador 2 min earlier. Press u to undo.")
+  expect driver.press("1").contains("Salvador: takes")
+}
+
+test "a conflict can be solved by hand" {
+  var driver = Driver.example()
+  expect driver.press("2\r\r\r\rb").contains("Catedral: takes 67 min")
   expect driver.press(down + "---2").contains("No procession keeps another waiting.")
 }
 
-test "when nothing is offered, the dialog doesn't deny a change that would help" {
-  // La Cena has to pass Salvador between the other two, so its whole route can't move.
-  var driver = Driver.new(timetable_of([
+// The rows of the dialog that are offers, without its border or its scroll bar.
+fn offers_on(screen: Str) -> List<Text> {
+  screen.lines()
+    .filter(line => line.starts_with("│ "))
+    .filter(line => line.contains("min earlier:") or line.contains("min later:"))
+    .map(line => line.trim_prefix("│ ").trim_suffix(" │").trim_suffix(" ┃"))
+}
+
+// Each offer for the first conflict, with the times that its route has once it's applied.
+fn offers_for(processions: List<Procession>) -> List<(Text, Text)> {
+  var driver = Driver.new(timetable_of(processions))
+  var found = List<(Text, Text)>()
+  for i, offer in offers_on(driver.press("2\r")) {
+    _ = driver.press(down.repeat(i) + "\r")
+    found.push((offer, heads(driver.app.processions()[driver.app.procession])))
+    _ = driver.press("u\r")
+  }
+
+  found
+}
+
+test "on the way home, the waiter can be later or the holder can hurry" {
+  expect offers_for(on_the_way_home()) == [
+    ("La Cena reaches Arenal 10 min later: no wait", "20:20 21:00 21:10"),
+    ("La Paz reaches Porvenir 10 min earlier: no wait", "20:00 20:20 20:40 20:50"),
+  ]
+}
+
+test "a stretch pushes a free time after it, and stops short of a fixed one" {
+  expect offers_for(on_the_way_home(terceros: "21:05"))[0]
+    == ("La Cena reaches Arenal 10 min later: no wait", "20:20 21:00 21:10")
+  expect offers_for(on_the_way_home(terceros: "21:05*")) == [
+    ("La Paz reaches Porvenir 10 min earlier: no wait", "20:00 20:20 20:40 20:50"),
+    ("La Cena reaches Arenal 5 min later: the wait falls to 5 min", "20:20 20:55 21:05"),
+  ]
+}
+
+test "a stretch isn't offered if it would hold a crossing behind it for longer" {
+  expect offers_for(on_the_way_home() + [in_pairs("La Estrella", "Catedral 20:40*")])
+    == [("La Paz reaches Porvenir 10 min earlier: no wait", "20:00 20:20 20:40 20:50")]
+}
+
+test "a departure change wins a tie with a stretch" {
+  expect offers_for([
+    in_pairs("La Paz", "Porvenir 20:00, Cuna 20:20, Salvador 20:40"),
+    in_pairs("La Cena", "Terceros 20:10, Cuna 20:30, Alfalfa 20:50"),
+  ])
+    == [
+      ("La Cena leaves 10 min later: no wait", "20:20 20:40 21:00"),
+      ("La Paz leaves 10 min earlier: no wait", "19:50 20:10 20:30"),
+    ]
+}
+
+test "a stretch that starts at the church leaves, and needn't move the whole route" {
+  // La Cena has to pass Salvador between the other two.
+  expect offers_for([
     walking("La Paz", 400, [fixed(stop("Alfalfa", "20:00"))]),
     walking("La Cena", 100, [stop("Alfalfa", "20:02"), stop("Salvador", "20:32", 600)]),
     walking("San Roque", 4000, [fixed(stop("Salvador", "19:52"))]),
     walking("El Amor", 4000, [fixed(stop("Salvador", "20:35"))]),
+  ])[0] == ("La Cena leaves 2 min later: no wait", "20:04 20:32")
+}
+
+test "of two stretches that give the same times, the one that starts first is named" {
+  expect offers_for([
+    in_pairs("La Paz", "Catedral 20:00*, Postigo 20:20, Arenal 20:30"),
+    in_pairs("La Cena", "Arenal 20:35*"),
+  ])[0] == ("La Paz reaches Postigo 5 min earlier: no wait", "20:00 20:15 20:25")
+}
+
+test "when nothing is offered, the dialog doesn't deny a change that would help" {
+  // La Cena would have to be 21 minutes later to pass after El Amor.
+  var driver = Driver.new(timetable_of([
+    in_pairs("La Paz", "Cuna 20:00*"),
+    in_pairs("La Cena", "Cuna 20:09"),
+    in_pairs("El Amor", "Cuna 20:19*", 440),
+    in_pairs("San Roque", "Cuna 19:40*", 800),
   ]))
   dialog = driver.press("2\r")
-  expect driver.press("{escape}w\r{down}{erase}20:04\r").contains("No conflicts")
-  expect not dialog.contains("No departure change") and dialog.contains("may still help")
+  expect driver.press("{escape}w{"+".repeat(21)}").contains("No conflicts")
+  expect dialog.contains("None of the changes that were tried") and not dialog.contains("departure")
+  expect dialog.contains("may still help")
 }
 
 // The waits that moving a route's first few times by hand can shorten, while lengthening none.
@@ -57,7 +139,7 @@ fn eased_by_hand(before: Schedule) -> Set<Pair> {
       var stops = route.stops
       for at in 0..departure.movable_stops(route) {
         stops[at].head = clock.Time(stops[at].head + minutes)
-        changed = procession.Procession.new(route.brotherhood, stops) catch _ { continue }
+        changed = Procession.new(route.brotherhood, stops) catch _ { continue }
         var timetable = before.timetable
         timetable.put(index, changed)
         now = waits(Schedule.new(timetable))
@@ -143,6 +225,24 @@ test "every offer's minutes and effect can be read, whatever the names" (
   }
 
   expect screen.contains("Enter apply")
+}
+
+test "a long landmark doesn't push the minutes or the effect out of an offer" (
+  landmark: procession.Name,
+  length: u8,
+  name_length: u8,
+) {
+  long = procession.Name("Plaza {landmark}" + "ñ".repeat(length))
+  var driver = Driver.new(timetable_of([
+    walking("La Paz", 4000, [fixed(stop(long, "20:00"))]),
+    walking(procession.Name("La Cena" + "a".repeat(name_length)), 3000, [
+      fixed(stop("Catedral", "19:50")),
+      stop(long, "20:05", 600),
+    ]),
+  ]))
+  offer = offers_on(driver.press("2\r"))[0]
+  expect offer.starts_with("La Cena") and offer.contains(" reaches Plaza")
+  expect offer.ends_with(" 20 min later: the wait falls to 15 min")
 }
 
 test "the offer that's applied is the one that was chosen" {

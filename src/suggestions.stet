@@ -1,35 +1,73 @@
-// Looks for small departure changes that would ease a conflict.
+// Looks for small changes to a route's times that would ease a conflict.
 import ./conflicts { Conflict, Passage, Span, is_listed, waiting_time }
 import ./departure { Shift, max_minutes }
 import ./procession { Procession, is_safe_change }
 import ./schedule { Schedule, is_on, is_route_of, passages_of }
+import ./stretch
 import ./tail
 import ./timetable { landmark_key }
 
 part proofs/suggestions
 
+// Which of a route's times move by a change's full minutes. The others follow as its module says.
+pub type Way = departure(through: Size) | stretch(first: Size, last: Size)
+
+pub fn Way.first(self) -> Size {
+  if self is :stretch(first, _) { first } else { 0 }
+}
+
+// Returns none if the procession can't be changed in this way.
+fn Way.apply(self, procession: Procession, minutes: Shift) -> Procession? {
+  match self {
+    :departure(through) if through < departure.movable_stops(procession) =>
+      departure.shifted(procession, minutes, through)
+    :stretch(first, last) if first <= last < procession.stops.size =>
+      stretch.moved(procession, minutes, first, last)
+    else => none
+  }
+}
+
 pub data Suggestion {
   index: Size,  // the procession's place in the timetable
   minutes: Shift,
+  way: Way,
   changed: Procession,
+  minutes_in_all: Int,  // added up over all the times that move
   wait_left: Int,
 }
 
-pub fn Suggestion.summary(self) -> Text { "{@changed.brotherhood.name} {@action()}" }
+pub fn Suggestion.summary(self) -> Text {
+  action = if @landmark() is some(landmark) { "reaches {landmark}" } else { "leaves" }
+  "{@changed.brotherhood.name} {action} {@amount()}"
+}
 
-pub fn Suggestion.action(self) -> Text {
+// Where the change starts, unless that's where the route does.
+pub fn Suggestion.landmark(self) -> Str? {
+  if @way.first() == 0 { none } else { @changed.stops[@way.first()].landmark }
+}
+
+pub fn Suggestion.amount(self) -> Text {
   direction: Direction = if @minutes < 0 { :earlier } else { :later }
-  "leaves {@minutes.abs()} min {direction.name}"
+  "{@minutes.abs()} min {direction.name}"
+}
+
+// Of one procession's changes in one direction, the lowest is offered.
+fn Suggestion.rank(self) -> (Int, Int, Bool, Int, Size) {
+  (@wait_left, @minutes.abs(), @way is not :departure(_), @minutes_in_all, @way.first())
 }
 
 type Direction = earlier | later
 
 pub spec fn Suggestion.is_safe(self, processions: [Procession]) -> Bool {
-  @index < processions.size
-    and is_safe_change(processions[@index], @changed)
-    and not @changed.stops.is_empty()
-    and @changed.stops[0].head == processions[@index].stops[0].head + @minutes
-    and departure.is_shift(processions[@index], @changed, @minutes, through: 0)
+  before = processions.get(@index) else return false
+  first = @way.first()
+  is_safe_change(before, @changed)
+    and first < before.stops.size
+    and @changed.stops[first].head == before.stops[first].head + @minutes
+    and match @way {
+      :departure(_) => departure.is_shift(before, @changed, @minutes, through: 0)
+      :stretch(_, last) => stretch.is_move(before, @changed, @minutes, first, last)
+    }
 }
 
 // How long `a` would wait for `b`, if the procession at `index` were replaced by `changed`.
@@ -65,7 +103,7 @@ pub spec fn Suggestion.eases(self, schedule: Schedule, conflict: Conflict) -> Bo
     and is_harmless(schedule, @index, @changed)
 }
 
-// What the coordinator sees once the offer is applied. The departure has moved as it said, its
+// What the coordinator sees once the offer is applied. The times have moved as it said, its
 // conflict is gone or is down to the wait that it said, and whoever is kept waiting was already
 // kept waiting there, by the same procession, for at least as long.
 pub spec fn Suggestion.is_carried_out(
@@ -84,19 +122,19 @@ pub spec fn Suggestion.is_carried_out(
     }
 }
 
-// The wait that this change of departure would leave, or none if it's impossible, doesn't shorten
+// The wait that this change would leave, or none if it's impossible, doesn't shorten
 // the wait or lengthens another.
 spec fn outcome(
   schedule: Schedule,
   conflict: Conflict,
   index: Size,
   minutes: Shift,
-  through: Size,
+  way: Way,
 ) -> Int? {
   procession = try schedule.timetable.processions.get(index)
-  if minutes == 0 or through >= departure.movable_stops(procession) { return none }
+  if minutes == 0 { return none }
 
-  changed = try departure.shifted(procession, minutes, through)
+  changed = try way.apply(procession, minutes)
   wait = wait_if(index, changed, conflict.waiter, conflict.holder)
   if wait < conflict.wait() and is_harmless(schedule, index, changed) { wait } else { none }
 }
@@ -110,19 +148,19 @@ spec fn Suggestion.is_as_good_as(self, wait: Int, minutes: Int) -> Bool {
   @wait_left < wait or (@wait_left == wait and @minutes.abs() <= minutes.abs())
 }
 
-// Returns the best way for each of the two processions to leave earlier, and to leave later. Those
+// Returns the best way for each of the two processions to be earlier, and to be later. Those
 // that leave the shortest wait come first, and then the smallest.
 pub fn for_conflict(schedule: Schedule, conflict: Conflict) -> List<Suggestion> {
   proved require schedule.conflicts.has(conflict)
   claim every offer in result { offer.is_safe(schedule.timetable.processions) }
   claim every offer in result { offer.eases(schedule, conflict) }
 
-  // Whichever change of departure would help, one that's as good is offered, for the same
+  // Whichever change would help, one that's as good is offered, for the same
   // procession and in the same direction.
   claim every index: Size {
     every minutes: Shift {
-      every through: Size {
-        if outcome(schedule, conflict, index, minutes, through) is some(wait) {
+      every way: Way {
+        if outcome(schedule, conflict, index, minutes, way) is some(wait) {
           any offer in result {
             offer.goes_like(index, minutes) and offer.is_as_good_as(wait, minutes)
           }
@@ -175,35 +213,51 @@ fn best_change(
   claim if result is some(offer) { offer.eases(schedule, conflict) }
   claim beats_all(schedule, conflict, result, index, direction, max_minutes)
 
-  procession = schedule.timetable.processions[index]
-  crossings = schedule.routes[index].map(passage => passage.crossing)
-  var best: Suggestion? = none, shortest = conflict.wait()
+  stops = schedule.routes[index].size
+  var best: Suggestion? = none
   for size in 1..max_minutes + 1 {
     minutes = if direction is :earlier { -size } else { size }
-    for through in 0..departure.movable_stops(procession) {
-      invariant is_best_so_far(schedule, conflict, best, shortest)
-      invariant if best is some(offer) {
-        offer.index == index and 0 < signed(direction, offer.minutes) <= size
-      }
+    for first in 0..stops {
+      for last in first..stops {
+        if first == 0 {
+          keep_better(edit best, suggestion(schedule, conflict, index, minutes, :departure(last)))
+        }
 
-      invariant beats_all(schedule, conflict, best, index, direction, size - 1)
-      invariant every tried in 0..through { beats(schedule, conflict, best, index, minutes, tried) }
-
-      changed = departure.shifted(procession, minutes, through) else continue
-      route = passages_of(index, changed, crossings)
-      wait_left = moved(conflict.waiter, route).wait_for(moved(conflict.holder, route))
-      proof moved_waits(schedule, index, changed, route)
-      proof one_route_decides(schedule, index, changed, route)
-      prove wait_left == wait_if(index, changed, conflict.waiter, conflict.holder)
-      if wait_left < shortest and not lengthens_a_wait(schedule, route) {
-        best = Suggestion { index, minutes, changed, wait_left }
-        shortest = wait_left
-        if shortest == 0 { return best }
+        keep_better(
+          edit best,
+          suggestion(schedule, conflict, index, minutes, :stretch(first, last)),
+        )
       }
     }
+
+    if best is some(offer) and offer.wait_left == 0 { break }
   }
 
   best
+}
+
+fn keep_better(edit best: Suggestion?, take other: Suggestion?) {
+  if other is some(new) and not (best is some(kept) and kept.rank() <= new.rank()) { best = other }
+}
+
+// Returns none unless this change is possible, shortens the wait and lengthens no other.
+fn suggestion(
+  schedule: Schedule,
+  conflict: Conflict,
+  index: Size,
+  minutes: Shift,
+  way: Way,
+) -> Suggestion? {
+  before = schedule.routes[index]
+  changed = try way.apply(schedule.timetable.processions[index], minutes)
+  route = passages_of(index, changed, before.map(passage => passage.crossing))
+  wait_left = moved(conflict.waiter, route).wait_for(moved(conflict.holder, route))
+  proof moved_waits(schedule, index, changed, route)
+  proof one_route_decides(schedule, index, changed, route)
+  if wait_left >= conflict.wait() or lengthens_a_wait(schedule, route) { return none }
+
+  minutes_in_all = route.sum(passage => (passage.head - before[passage.stop].head).abs())
+  Suggestion { index, minutes, way, changed, minutes_in_all, wait_left }
 }
 
 // What becomes of a passage if one procession takes the times in `route`.

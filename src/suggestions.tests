@@ -1,8 +1,9 @@
 import ./builders { Sketch, fixed, heads, pair, sketched, stop, timetable_of, waits, walking }
+import ./model
 
 // Holds Alfalfa from 20:00 to 20:30, and can't be moved.
 fn la_paz() -> Procession {
-  walking("La Paz", 1200, [fixed(stop("Porvenir", "19:30")), stop("Alfalfa", "20:00", 600)])
+  walking("La Paz", 1200, [fixed(stop("Porvenir", "19:30")), fixed(stop("Alfalfa", "20:00", 600))])
 }
 
 // Reaches Alfalfa at 20:22, takes 5 minutes to pass, and has 18 to spare before the cathedral.
@@ -34,7 +35,9 @@ test "the smallest change that clears the conflict is offered" {
 
 test "either procession may be the one to move" {
   free = walking("La Paz", 1200, [stop("Porvenir", "19:30"), stop("Alfalfa", "20:00", 600)])
-  expect offers([free, la_cena()]) == [("La Cena", 8, 0), ("La Paz", -8, 0)]
+
+  // La Paz goes in as fast as it walked its last street, so it helps to shorten either end of that.
+  expect offers([free, la_cena()]) == [("La Paz", -4, 0), ("La Cena", 8, 0), ("La Paz", 8, 0)]
 }
 
 test "a slow procession is offered only what its pace allows" {
@@ -43,11 +46,12 @@ test "a slow procession is offered only what its pace allows" {
 }
 
 test "a change stops short of a new conflict, or goes past it" {
-  // La Cena's tail leaves its church at 19:57, and another cross passes there at 20:00.
-  long = walking("El Amor", 2000, [fixed(stop("Terceros", "20:00"))])
-  expect offers([la_paz(), la_cena(), long]) == [("La Cena", 3, 5)]
-  short = walking("El Amor", 10, [fixed(stop("Terceros", "20:00"))])
-  expect offers([la_paz(), la_cena(), short]) == [("La Cena", 9, 0)]
+  // La Cena's tail leaves Feria at 20:33, and another cross passes there at 20:36.
+  hurried = walking("La Cena", 200, [stop("Alfalfa", "20:22"), stop("Feria", "20:31", 450)])
+  long = walking("El Amor", 2000, [fixed(stop("Feria", "20:36"))])
+  expect offers([la_paz(), hurried, long]) == [("La Cena", 3, 5)]
+  short = walking("El Amor", 400, [fixed(stop("Feria", "20:36"))])
+  expect offers([la_paz(), hurried, short]) == [("La Cena", 9, 0)]
 }
 
 test "a change is of 20 minutes at most" {
@@ -58,29 +62,30 @@ test "a change is of 20 minutes at most" {
   }
 }
 
-test "nothing is offered once both are past a fixed time" {
+test "a change is offered even once both are past a fixed time" {
   other = walking("La Cena", 200, [
     stop("Terceros", "19:00"),
     fixed(stop("Catedral", "19:52", 600)),
     stop("Alfalfa", "20:22", 600),
   ])
-  expect offers([la_paz(), other]) == []
+  expect offers([la_paz(), other]) == [("La Cena", 8, 0)]
 }
 
 test "an offer doesn't hand the wait to the other brotherhood" {
   // Leaving 20 minutes earlier would take La Cena to the cathedral first, and hold up La Paz there.
   on_time = walking("La Paz", 4000, [fixed(stop("Catedral", "20:00"))])
-  late = walking("La Cena", 1000, [stop("Terceros", "19:35"), stop("Catedral", "20:05", 600)])
+  late = walking("La Cena", 2500, [stop("Terceros", "19:35"), stop("Catedral", "20:05", 600)])
   expect offers([on_time, late]) == [("La Cena", 20, 15)]
 }
 
 test "an offer doesn't turn another conflict round" {
   // Leaving 4 minutes earlier would clear Terceros. But at Alfalfa, where La Cena waits for El
-  // Amor, El Amor would then wait for La Cena, which takes 7 minutes to pass.
+  // Amor, El Amor would then wait for La Cena, which takes 7 minutes to pass. So it keeps its time
+  // there, and since that slows it down, it has to leave 6 minutes earlier.
   first = walking("La Paz", 4000, [fixed(stop("Terceros", "19:55"))])
   second = walking("El Amor", 1000, [fixed(stop("Alfalfa", "20:20"))])
   moving = walking("La Cena", 280, [stop("Terceros", "19:52"), stop("Alfalfa", "20:22", 600)])
-  expect offers([first, second, moving]) == [("La Cena", -9, 0)]
+  expect offers([first, second, moving]) == [("La Cena", -6, 0)]
 }
 
 test "in a dead heat, the one that's listed second waits, and offers keep it that way" {
@@ -108,7 +113,24 @@ test "taking an offer shortens its wait as promised, and lengthens no other" (
     expect (after.get(pair(conflict)) else 0) == offer.wait_left
     expect offer.wait_left < conflict.wait()
     for stops, wait in after { expect wait <= (waits(before).get(stops) else 0) }
-    expect offer.changed.stops[0].head
-      == before.timetable.processions[offer.index].stops[0].head + offer.minutes
+    first = offer.way.first()
+    expect offer.changed.stops[first].head
+      == before.timetable.processions[offer.index].stops[first].head + offer.minutes
   }
+}
+
+test "the offers are those that trying every change by hand would find" (
+  a: Sketch,
+  b: Sketch,
+  c: Sketch,
+  choice: u8,
+) {
+  before = Schedule.new(sketched([a, b, c]))
+  if before.conflicts.is_empty() { return }
+
+  conflict = before.conflicts[choice % before.conflicts.size]
+  expect for_conflict(before, conflict)
+      .map(offer => (Int(offer.minutes), offer.way.first(), offer.changed, offer.wait_left))
+    == model.offers(before, conflict)
+      .map(trial => (trial.minutes, trial.first, trial.changed, trial.wait_at(pair(conflict))))
 }

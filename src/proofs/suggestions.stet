@@ -91,18 +91,6 @@ proof fn no_worse(
   prove schedule.crossings[ours.crossing].passages.has(other)
 }
 
-spec fn is_best_so_far(
-  schedule: Schedule,
-  conflict: Conflict,
-  best: Suggestion?,
-  shortest: Int,
-) -> Bool {
-  offer = best else return shortest == conflict.wait()
-  offer.wait_left == shortest
-    and offer.is_safe(schedule.timetable.processions)
-    and offer.eases(schedule, conflict)
-}
-
 spec fn signed(direction: Direction, minutes: Int) -> Int {
   if direction is :earlier { -minutes } else { minutes }
 }
@@ -113,9 +101,9 @@ spec fn beats(
   best: Suggestion?,
   index: Size,
   minutes: Shift,
-  through: Size,
+  way: Way,
 ) -> Bool {
-  wait = outcome(schedule, conflict, index, minutes, through) else return true
+  wait = outcome(schedule, conflict, index, minutes, way) else return true
   best is some(offer) and offer.goes_like(index, minutes) and offer.is_as_good_as(wait, minutes)
 }
 
@@ -129,9 +117,9 @@ spec fn beats_all(
   size: Int,
 ) -> Bool {
   every minutes: Shift {
-    every through: Size {
+    every way: Way {
       if 0 < signed(direction, minutes) <= size {
-        beats(schedule, conflict, best, index, minutes, through)
+        beats(schedule, conflict, best, index, minutes, way)
       }
     }
   }
@@ -159,8 +147,8 @@ proof fn both_ways_are_enough(schedule: Schedule, conflict: Conflict, offers: [S
 
   claim every index: Size {
     every minutes: Shift {
-      every through: Size {
-        if outcome(schedule, conflict, index, minutes, through) is some(wait) {
+      every way: Way {
+        if outcome(schedule, conflict, index, minutes, way) is some(wait) {
           any offer in offers {
             offer.goes_like(index, minutes) and offer.is_as_good_as(wait, minutes)
           }
