@@ -1,9 +1,10 @@
 // The state of the interface, and what the coordinator can do to it.
-import ./conflicts { Conflict, Passage }
+import ./conflicts { Passage }
 import ./form { Field, Form }
+import ./offers { Offers }
 import ./procession { Problem, Procession, Stop, is_safe_change }
 import ./schedule { Schedule }
-import ./suggestions { Suggestion }
+import ./suggestions
 import ./timetable { Timetable }
 
 pub table Screen | key: Char | title: Str {
@@ -18,7 +19,9 @@ pub type Notice = done(Text) | refused(Text)
 // Undo and redo go to where the change was made, so that their effect can be seen.
 pub data Version { timetable: Timetable, procession: Size, stop: Size }
 
-pub data Offers { conflict: Conflict, changes: List<Suggestion> }
+// How much searching is done between one look at the keys and the next. This takes about a tenth of
+// a second, and is enough for the offers between two routes of 30 landmarks.
+const effort_at_a_time = 1_200_000
 
 // The state is copied for every key, so its large parts are shared.
 pub type App {
@@ -41,7 +44,7 @@ pub type App {
   redo_stack: List<Frozen<Version>> = [],
 }
   // What's on offer is right for the timetable as it stands now.
-  claim if @offers is some(offers) { are_current(offers, @schedule) }
+  claim if @offers is some(offers) { identical(offers.schedule, @schedule) }
   // Whatever a key does, every timetable that undo or redo could get back before it still can be.
   claim every method except [restore] {
     history(old @undo_stack, old @schedule.timetable, old @redo_stack)
@@ -57,12 +60,6 @@ spec fn history(
   past.map(version => version.timetable)
     + [present]
     + future.map(version => version.timetable).reversed()
-}
-
-spec fn are_current(offers: Offers, schedule: Schedule) -> Bool {
-  schedule.conflicts.has(offers.conflict) and every offer in offers.changes {
-    offer.is_safe(schedule.timetable.processions) and offer.eases(schedule, offers.conflict)
-  }
 }
 
 pub fn App.new(take timetable: Timetable) -> App {
@@ -205,13 +202,18 @@ pub fn App.go_to(edit self, passage: Passage) {
 }
 
 pub fn App.ask_for_offers(edit self) {
-  claim @offers is some(offers)
-    and offers.conflict == @schedule.conflicts[@conflict]
-    and offers.changes == suggestions.for_conflict(@schedule, offers.conflict)
+  claim @offers is some(offers) and offers.conflict == @schedule.conflicts[@conflict]
 
-  conflict = @schedule.conflicts[@conflict]
-  @offers = Offers { conflict, changes: suggestions.for_conflict(@schedule, conflict) }
+  @offers = Offers.new(@schedule, @schedule.conflicts[@conflict])
   @offer = 0
+  @work()
+}
+
+pub fn App.is_working(self) -> Bool { @offers is some(offers) and offers.changes is none }
+
+// Searches for a moment more.
+pub fn App.work(edit self) {
+  if edit @offers is some(offers) { offers.advance(effort_at_a_time) }
 }
 
 pub fn App.close_offers(edit self) { @offers = none }
@@ -219,13 +221,14 @@ pub fn App.close_offers(edit self) { @offers = none }
 // Applies the selected offer.
 pub fn App.accept(edit self) {
   spec before = old @schedule.value
-  claim if old @offers is some(offers) {
-    is_safe_retiming(before.timetable, @schedule.timetable, offers.changes[old @offer].index)
-      and offers.changes[old @offer].is_carried_out(before, @schedule, offers.conflict)
+  claim if old @offers is some(offers) and offers.changes is some(changes) {
+    is_safe_retiming(before.timetable, @schedule.timetable, changes[old @offer].index)
+      and changes[old @offer].is_carried_out(before, @schedule, offers.conflict)
   }
 
   offers = @offers.take() else panic("nothing is on offer")
-  offer = offers.changes[@offer]
+  changes = offers.changes else panic("the offers aren't ready")
+  offer = changes[@offer]
   (@procession, @stop) = (offer.index, offer.way.first())
   @reroute(_ => offer.changed)
   proof suggestions.keeps_its_promise(before, @schedule, offers.conflict, offer)

@@ -53,6 +53,12 @@ pub fn on_the_way_home(terceros: Str = "21:10") -> List<Procession> {
   ]
 }
 
+// La Cena waits 10 minutes for La Paz at the end of a route that takes a while to search.
+pub fn a_long_search() -> Timetable {
+  route = List.filled_by(70, i => "Corner{i} {clock.label(600 + 15 * i)}").join(",")
+  timetable_of([in_pairs("La Paz", route), in_pairs("La Cena", "Corner69 03:20+1")])
+}
+
 // Leaves by a narrow door and goes 1,800 m along an avenue, where the tail hurries to catch up.
 pub fn along_an_avenue(streets: Int) -> Procession {
   var stops: List<Stop> = [stop("Porvenir", "18:00", abreast: 1)]

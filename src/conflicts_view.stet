@@ -1,7 +1,7 @@
 // The day's conflicts, and the changes that are offered for each.
 import unicode
 import extra/term_ui as ui
-import ./app { App, Offers }
+import ./app { App }
 import ./clock
 import ./conflicts { Conflict }
 import ./departure
@@ -69,7 +69,16 @@ pub fn show(edit app: App) {
   if ui.is_pressed(:enter) { app.ask_for_offers() }
   if ui.is_pressed(:char('w')) { app.go_to(conflict.waiter) }
   if ui.is_pressed(:char('b')) { app.go_to(conflict.holder) }
-  offers_dialog(edit app)
+  if app.is_working() { working_dialog(edit app) } else { offers_dialog(edit app) }
+}
+
+fn working_dialog(edit app: App) {
+  ui.dialog("working", "Trying changes", gap: 1, () => {
+    ui.spinner(title: "Working…")
+    ui.label("Esc give up", style: styles.muted)
+    if ui.every("work", 1ms) { app.work() }
+    if ui.is_pressed(:escape) { app.close_offers() }
+  })
 }
 
 fn cell(schedule: Schedule, conflict: Conflict, column: Size) -> Text {
@@ -83,11 +92,12 @@ fn cell(schedule: Schedule, conflict: Conflict, column: Size) -> Text {
 }
 
 fn offers_dialog(edit app: App) {
-  Offers { conflict, changes: offers } = copy app.offers else return
+  found = copy app.offers else return
+  offers = found.changes else return
   schedule = app.schedule
   ui.dialog(
     "offers",
-    "Changes for {cell(schedule, conflict, 1)}",
+    "Changes for {cell(schedule, found.conflict, 1)}",
     width: :fixed(80),
     gap: 1,
     () => {

@@ -1,6 +1,6 @@
 import ./builders {
-  Pair, Sketch, fixed, heads, in_pairs, on_the_way_home, pair, sketched, stop, timetable_of, waits,
-  walking,
+  Pair, Sketch, a_long_search, fixed, heads, in_pairs, on_the_way_home, pair, sketched, stop,
+  timetable_of, waits, walking,
 }
 import ./driver { Driver, down, erase, escape, right }
 import ./file_format
@@ -211,9 +211,9 @@ test "every offer's minutes and effect can be read, whatever the names" (
     walking(procession.Name("2 {long}"), 100, [stop("Campana", "20:05")]),
   ]))
   screen = driver.press("2\r")
-  offers = driver.app.offers else panic("the dialog isn't open")
-  expect offers.changes.size == 4
-  for offer in offers.changes {
+  offers = driver.app.offers?.changes else panic("the dialog isn't open")
+  expect offers.size == 4
+  for offer in offers {
     way = if offer.minutes < 0 { "earlier" } else { "later" }
     effect = if offer.wait_left == 0 {
       "no wait"
@@ -263,6 +263,21 @@ test "no other key changes the timetable while offers are open" {
   expect driver.app.schedule.timetable == before
 }
 
+test "a long search says that it's working, and takes no key for an answer" {
+  var driver = Driver.new(a_long_search())
+  expect driver.press("2\r").contains("Working")
+  expect driver.press("\ru1+").contains("Esc give up")
+  expect driver.wait().contains("La Cena leaves 10 min later: no wait")
+  expect driver.app.schedule.timetable == a_long_search()
+}
+
+test "Esc gives up a long search" {
+  var driver = Driver.new(a_long_search())
+  expect driver.press("2\r").contains("Working")
+  expect not driver.press(escape).contains("Working") and driver.app.offers is none
+  expect driver.press("u").contains("There's nothing to undo.")
+}
+
 table Action | keys: Str {
   later      | "1+"
   earlier    | "1-"
@@ -299,7 +314,7 @@ test "a cathedral time that a file doesn't mark is fixed, and no offer moves it"
   expect driver.press("").contains("21:00*") and driver.press(right).contains("21:20*")
   expect driver.press("2").contains("21:20 Catedral La Cena La Paz 10 min")
   _ = driver.press("\r")
-  expect driver.app.offers is some(offers) and offers.changes.is_empty()
+  expect driver.app.offers is some(offers) and offers.changes is some([])
 }
 
 test "a cathedral time that a file says is free can be moved" {

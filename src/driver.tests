@@ -30,3 +30,13 @@ pub fn Driver.press(edit self, keys: Str) -> Text {
   @session.send_keys(keys, uses_alt: false)
   @render().text().lines().map(line => line.words().list().join(" ")).join("\n")
 }
+
+// Lets time pass until the search is done, and returns the screen.
+pub fn Driver.wait(edit self) -> Text {
+  while @app.is_working() {
+    @session.advance(1ms)
+    _ = @render()
+  }
+
+  @press("")
+}

@@ -56,7 +56,7 @@ fn Suggestion.rank(self) -> (Int, Int, Bool, Int, Size) {
   (@wait_left, @minutes.abs(), @way is not :departure(_), @minutes_in_all, @way.first())
 }
 
-type Direction = earlier | later
+pub type Direction = earlier | later
 
 pub spec fn Suggestion.is_safe(self, processions: [Procession]) -> Bool {
   before = processions.get(@index) else return false
@@ -124,7 +124,7 @@ pub spec fn Suggestion.is_carried_out(
 
 // The wait that this change would leave, or none if it's impossible, doesn't shorten
 // the wait or lengthens another.
-spec fn outcome(
+pub spec fn outcome(
   schedule: Schedule,
   conflict: Conflict,
   index: Size,
@@ -139,125 +139,69 @@ spec fn outcome(
   if wait < conflict.wait() and is_harmless(schedule, index, changed) { wait } else { none }
 }
 
-spec fn Suggestion.goes_like(self, index: Int, minutes: Int) -> Bool {
+pub spec fn Suggestion.goes_like(self, index: Int, minutes: Int) -> Bool {
   @index == index and (@minutes < 0) == (minutes < 0)
 }
 
 // It leaves a shorter wait, or the same wait by a change that's no larger.
-spec fn Suggestion.is_as_good_as(self, wait: Int, minutes: Int) -> Bool {
+pub spec fn Suggestion.is_as_good_as(self, wait: Int, minutes: Int) -> Bool {
   @wait_left < wait or (@wait_left == wait and @minutes.abs() <= minutes.abs())
 }
 
-// Returns the best way for each of the two processions to be earlier, and to be later. Those
-// that leave the shortest wait come first, and then the smallest.
-pub fn for_conflict(schedule: Schedule, conflict: Conflict) -> List<Suggestion> {
-  proved require schedule.conflicts.has(conflict)
-  claim every offer in result { offer.is_safe(schedule.timetable.processions) }
-  claim every offer in result { offer.eases(schedule, conflict) }
+// What a search is for: to ease a conflict by moving one procession in one direction.
+pub data Aim { schedule: Frozen<Schedule>, conflict: Conflict, index: Size, direction: Direction }
 
-  // Whichever change would help, one that's as good is offered, for the same
-  // procession and in the same direction.
-  claim every index: Size {
-    every minutes: Shift {
-      every way: Way {
-        if outcome(schedule, conflict, index, minutes, way) is some(wait) {
-          any offer in result {
-            offer.goes_like(index, minutes) and offer.is_as_good_as(wait, minutes)
-          }
-        }
-      }
-    }
-  }
-
-  // The best come first.
-  claim every i in 1..result.size {
-    result[i - 1].is_as_good_as(result[i].wait_left, result[i].minutes)
-  }
-
-  var involved: List<Size> = [conflict.waiter.procession]
-  involved.push_unique(conflict.holder.procession)
-
-  var offers = List<Suggestion>()
-  for done, index in involved {
-    // Each procession that's done has its best offer in both directions.
-    invariant every earlier in involved[..done] {
-      every direction: Direction { has_best(schedule, conflict, offers, earlier, direction) }
-    }
-
-    for tried, direction in Direction.all {
-      invariant every way in Direction.all[..tried] {
-        has_best(schedule, conflict, offers, index, way)
-      }
-
-      if best_change(schedule, conflict, index, direction) is some(offer) { offers.push(offer) }
-    }
-  }
-
-  offers.sort_by(offer => (offer.wait_left, offer.minutes.abs()))
-  prove every index in involved {
-    every way: Direction { has_best(schedule, conflict, offers, index, way) }
-  }
-
-  proof both_ways_are_enough(schedule, conflict, offers)
-  offers
+// A large day takes a while, so a search goes a step at a time and can be dropped between steps.
+pub type Search {
+  pub readonly aim: Aim,
+  pub readonly best: Suggestion? = none,
+  // The next step tries the changes of this many minutes that start at this stop.
+  size: Size = 1,
+  first: Size = 0,
 }
 
-fn best_change(
-  schedule: Schedule,
-  conflict: Conflict,
-  index: Size,
-  direction: Direction,
-) -> Suggestion? {
-  proved require schedule.conflicts.has(conflict)
-  claim if result is some(offer) { offer.is_safe(schedule.timetable.processions) }
-  claim if result is some(offer) { offer.eases(schedule, conflict) }
-  claim beats_all(schedule, conflict, result, index, direction, max_minutes)
+pub fn Search.new(take aim: Aim) -> Search { Search { aim } }
 
-  stops = schedule.routes[index].size
-  var best: Suggestion? = none
-  for size in 1..max_minutes + 1 {
-    minutes = if direction is :earlier { -size } else { size }
-    for first in 0..stops {
-      for last in first..stops {
-        if first == 0 {
-          keep_better(edit best, suggestion(schedule, conflict, index, minutes, :departure(last)))
-        }
-
-        keep_better(
-          edit best,
-          suggestion(schedule, conflict, index, minutes, :stretch(first, last)),
-        )
-      }
-    }
-
-    if best is some(offer) and offer.wait_left == 0 { break }
-  }
-
-  best
+// Once there's no wait left, no larger change can be better.
+pub fn Search.is_done(self) -> Bool {
+  @size > max_minutes
+    or (@best is some(offer) and offer.wait_left == 0 and offer.minutes.abs() < @size)
 }
 
-fn keep_better(edit best: Suggestion?, take other: Suggestion?) {
-  if other is some(new) and not (best is some(kept) and kept.rank() <= new.rank()) { best = other }
+// Goes on until it's done, or has used up `effort`, which counts the tails that it works out.
+pub fn Search.advance(edit self, edit effort: Int) {
+  while effort > 0 and not @is_done() { @step(edit effort) }
+}
+
+fn Search.step(edit self, edit effort: Int) {
+  stops = @aim.schedule.routes[@aim.index].size
+  minutes: Shift = if @aim.direction is :earlier { -@size } else { @size }
+  for last in @first..stops {
+    if @first == 0 { @aim.try_change(minutes, :departure(last), edit @best) }
+    @aim.try_change(minutes, :stretch(@first, last), edit @best)
+    effort -= stops
+  }
+
+  (@size, @first) = if @first + 1 < stops { (@size, @first + 1) } else { (@size + 1, 0) }
+}
+
+fn Aim.try_change(self, minutes: Shift, way: Way, edit best: Suggestion?) {
+  new = @suggestion(minutes, way) else return
+  if not (best is some(kept) and kept.rank() <= new.rank()) { best = new }
 }
 
 // Returns none unless this change is possible, shortens the wait and lengthens no other.
-fn suggestion(
-  schedule: Schedule,
-  conflict: Conflict,
-  index: Size,
-  minutes: Shift,
-  way: Way,
-) -> Suggestion? {
-  before = schedule.routes[index]
-  changed = try way.apply(schedule.timetable.processions[index], minutes)
-  route = passages_of(index, changed, before.map(passage => passage.crossing))
-  wait_left = moved(conflict.waiter, route).wait_for(moved(conflict.holder, route))
-  proof moved_waits(schedule, index, changed, route)
-  proof one_route_decides(schedule, index, changed, route)
-  if wait_left >= conflict.wait() or lengthens_a_wait(schedule, route) { return none }
+fn Aim.suggestion(self, minutes: Shift, way: Way) -> Suggestion? {
+  before = @schedule.routes[@index]
+  changed = try way.apply(@schedule.timetable.processions[@index], minutes)
+  route = passages_of(@index, changed, before.map(passage => passage.crossing))
+  wait_left = moved(@conflict.waiter, route).wait_for(moved(@conflict.holder, route))
+  proof moved_waits(@schedule, @index, changed, route)
+  proof one_route_decides(@schedule, @index, changed, route)
+  if wait_left >= @conflict.wait() or lengthens_a_wait(@schedule, route) { return none }
 
   minutes_in_all = route.sum(passage => (passage.head - before[passage.stop].head).abs())
-  Suggestion { index, minutes, way, changed, minutes_in_all, wait_left }
+  Suggestion { index: @index, minutes, way, changed, minutes_in_all, wait_left }
 }
 
 // What becomes of a passage if one procession takes the times in `route`.

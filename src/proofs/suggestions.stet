@@ -91,73 +91,6 @@ proof fn no_worse(
   prove schedule.crossings[ours.crossing].passages.has(other)
 }
 
-spec fn signed(direction: Direction, minutes: Int) -> Int {
-  if direction is :earlier { -minutes } else { minutes }
-}
-
-spec fn beats(
-  schedule: Schedule,
-  conflict: Conflict,
-  best: Suggestion?,
-  index: Size,
-  minutes: Shift,
-  way: Way,
-) -> Bool {
-  wait = outcome(schedule, conflict, index, minutes, way) else return true
-  best is some(offer) and offer.goes_like(index, minutes) and offer.is_as_good_as(wait, minutes)
-}
-
-// `best` is as good as any change in this direction, of up to `size` minutes.
-spec fn beats_all(
-  schedule: Schedule,
-  conflict: Conflict,
-  best: Suggestion?,
-  index: Size,
-  direction: Direction,
-  size: Int,
-) -> Bool {
-  every minutes: Shift {
-    every way: Way {
-      if 0 < signed(direction, minutes) <= size {
-        beats(schedule, conflict, best, index, minutes, way)
-      }
-    }
-  }
-}
-
-spec fn has_best(
-  schedule: Schedule,
-  conflict: Conflict,
-  offers: [Suggestion],
-  index: Size,
-  direction: Direction,
-) -> Bool {
-  beats_all(schedule, conflict, none, index, direction, max_minutes) or any offer in offers {
-    beats_all(schedule, conflict, offer, index, direction, max_minutes)
-  }
-}
-
-// Only a conflict's own two processions can shorten its wait.
-proof fn both_ways_are_enough(schedule: Schedule, conflict: Conflict, offers: [Suggestion]) {
-  require schedule.conflicts.has(conflict)
-  require every way: Direction {
-    has_best(schedule, conflict, offers, conflict.holder.procession, way)
-      and has_best(schedule, conflict, offers, conflict.waiter.procession, way)
-  }
-
-  claim every index: Size {
-    every minutes: Shift {
-      every way: Way {
-        if outcome(schedule, conflict, index, minutes, way) is some(wait) {
-          any offer in offers {
-            offer.goes_like(index, minutes) and offer.is_as_good_as(wait, minutes)
-          }
-        }
-      }
-    }
-  }
-}
-
 // `after` was worked out afresh, once the procession at `index` had been replaced by `changed`.
 spec fn is_applied(before: Schedule, after: Schedule, index: Int, changed: Procession) -> Bool {
   processions = before.timetable.processions

@@ -1,5 +1,14 @@
 import ./builders { Sketch, fixed, heads, pair, sketched, stop, timetable_of, waits, walking }
 import ./model
+import ./procession { Procession }
+
+fn for_conflict(schedule: Schedule, conflict: Conflict, effort: Int = 1 << 40) -> List<Suggestion> {
+  var search = Offers.new(Frozen.of(schedule), conflict)
+  loop {
+    search.advance(effort)
+    if search.changes is some(changes) { return changes }
+  }
+}
 
 // Holds Alfalfa from 20:00 to 20:30, and can't be moved.
 fn la_paz() -> Procession {
@@ -119,17 +128,18 @@ test "taking an offer shortens its wait as promised, and lengthens no other" (
   }
 }
 
-test "the offers are those that trying every change by hand would find" (
+test "the offers are those that trying every change by hand would find, however often it pauses" (
   a: Sketch,
   b: Sketch,
   c: Sketch,
   choice: u8,
+  effort: u8,
 ) {
   before = Schedule.new(sketched([a, b, c]))
   if before.conflicts.is_empty() { return }
 
   conflict = before.conflicts[choice % before.conflicts.size]
-  expect for_conflict(before, conflict)
+  expect for_conflict(before, conflict, Int(effort) + 1)
       .map(offer => (Int(offer.minutes), offer.way.first(), offer.changed, offer.wait_left))
     == model.offers(before, conflict)
       .map(trial => (trial.minutes, trial.first, trial.changed, trial.wait_at(pair(conflict))))
