@@ -19,6 +19,13 @@ pub fn Conflict.wait(self) -> Int {
   @holder.tail - @waiter.head
 }
 
+// All the waits added up.
+pub fn waiting(conflicts: [Conflict]) -> Int { conflicts.sum(conflict => conflict.wait()) }
+
+pub fn Conflict.involves(self, procession: Size) -> Bool {
+  @holder.procession == procession or @waiter.procession == procession
+}
+
 spec fn Passage.occupies(self, crossing: Int, minute: Int) -> Bool {
   @crossing == crossing and @head <= minute < @tail
 }
@@ -88,8 +95,8 @@ pub spec fn waiting_time(waiter: Span, holder: Span) -> Int {
 pub fn Passage.wait_for(self, other: Passage) -> Int {
   claim result == if @crossing == other.crossing { waiting_time(@span(), other.span()) } else { 0 }
 
-  spec waiting = Conflict { holder: other, waiter: self }
-  claim result == if waiting.is_real() { waiting.wait() } else { 0 }
+  spec meeting = Conflict { holder: other, waiter: self }
+  claim result == if meeting.is_real() { meeting.wait() } else { 0 }
   claim collide(self, other) == (result > 0 or Conflict { holder: self, waiter: other }.is_real())
 
   if between(other, self) is some(conflict) and conflict.waiter == self {

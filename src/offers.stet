@@ -2,7 +2,7 @@
 import ./conflicts { Conflict }
 import ./departure { Shift }
 import ./schedule { Schedule }
-import ./suggestions { Aim, Direction, Search, Suggestion, Way, outcome }
+import ./suggestions { Search, Suggestion, Way, both_ways, outcome }
 
 pub type Offers {
   pub readonly schedule: Frozen<Schedule>,
@@ -47,13 +47,7 @@ pub fn Offers.new(schedule: Frozen<Schedule>, conflict: Conflict) -> Offers {
 
   var involved: List<Size> = [conflict.waiter.procession]
   involved.push_unique(conflict.holder.procession)
-  searches = involved.flat_map(index => Direction.all.map(direction => Search.new(Aim {
-    schedule,
-    conflict,
-    index,
-    direction,
-  })))
-
+  searches = involved.flat_map(index => both_ways(schedule, [conflict], index, :offer))
   Offers { schedule, conflict, searches }
 }
 

@@ -1,5 +1,5 @@
 // Looks for small changes to a route's times that would ease a conflict.
-import ./conflicts { Conflict, Passage, Span, is_listed, waiting_time }
+import ./conflicts { Conflict, Passage, Span, is_listed, waiting, waiting_time }
 import ./departure { Shift, max_minutes }
 import ./procession { Procession, is_safe_change }
 import ./schedule { Schedule, is_on, is_route_of, passages_of }
@@ -33,7 +33,7 @@ pub data Suggestion {
   way: Way,
   changed: Procession,
   minutes_in_all: Int,  // added up over all the times that move
-  wait_left: Int,
+  wait_left: Int,       // added up over the conflicts that it was sought for
 }
 
 pub fn Suggestion.summary(self) -> Text {
@@ -51,12 +51,7 @@ pub fn Suggestion.amount(self) -> Text {
   "{@minutes.abs()} min {direction.name}"
 }
 
-// Of one procession's changes in one direction, the lowest is offered.
-fn Suggestion.rank(self) -> (Int, Int, Bool, Int, Size) {
-  (@wait_left, @minutes.abs(), @way is not :departure(_), @minutes_in_all, @way.first())
-}
-
-pub type Direction = earlier | later
+type Direction = earlier | later
 
 pub spec fn Suggestion.is_safe(self, processions: [Procession]) -> Bool {
   before = processions.get(@index) else return false
@@ -148,8 +143,36 @@ pub spec fn Suggestion.is_as_good_as(self, wait: Int, minutes: Int) -> Bool {
   @wait_left < wait or (@wait_left == wait and @minutes.abs() <= minutes.abs())
 }
 
-// What a search is for: to ease a conflict by moving one procession in one direction.
-pub data Aim { schedule: Frozen<Schedule>, conflict: Conflict, index: Size, direction: Direction }
+// A step of a plan has to stay near the times that the brotherhood agreed.
+pub type Purpose = offer | plan(agreed: Procession)
+
+// What a search is for: to ease some conflicts by moving one procession in one direction.
+pub data Aim {
+  schedule: Frozen<Schedule>,
+  conflicts: List<Conflict>,
+  index: Size,
+  direction: Direction,
+  purpose: Purpose,
+}
+
+// The lowest is the best. A plan has no liking for departures, which often move more times.
+pub fn Aim.rank(self, change: Suggestion) -> (Int, Int, Bool, Int, Size) {
+  gives_way = @purpose is :offer and change.way is not :departure(_)
+  (change.wait_left, change.minutes.abs(), gives_way, change.minutes_in_all, change.way.first())
+}
+
+// The conflicts whose waits this change would shorten.
+pub fn Aim.eased_by(self, change: Suggestion) -> List<Conflict> {
+  route = retimed(@schedule, change.index, change.changed)
+  @conflicts.filter(conflict => wait_with(route, conflict) < conflict.wait())
+}
+
+// No time is more than a small change from where it was.
+pub fn is_near(agreed: Procession, changed: Procession) -> Bool {
+  changed.stops.size == agreed.stops.size and every i in 0..agreed.stops.size {
+    (changed.stops[i].head - agreed.stops[i].head).abs() <= max_minutes
+  }
+}
 
 // A large day takes a while, so a search goes a step at a time and can be dropped between steps.
 pub type Search {
@@ -160,11 +183,22 @@ pub type Search {
   first: Size = 0,
 }
 
-pub fn Search.new(take aim: Aim) -> Search { Search { aim } }
+// Starts a search for an earlier change to this procession, and one for a later.
+pub fn both_ways(
+  schedule: Frozen<Schedule>,
+  conflicts: [Conflict],
+  index: Size,
+  purpose: Purpose,
+) -> List<Search> {
+  Direction.all.map(direction => Search {
+    aim: Aim { schedule, conflicts, index, direction, purpose },
+  })
+}
 
 // Once there's no wait left, no larger change can be better.
 pub fn Search.is_done(self) -> Bool {
-  @size > max_minutes
+  @aim.conflicts.is_empty()
+    or @size > max_minutes
     or (@best is some(offer) and offer.wait_left == 0 and offer.minutes.abs() < @size)
 }
 
@@ -187,21 +221,33 @@ fn Search.step(edit self, edit effort: Int) {
 
 fn Aim.try_change(self, minutes: Shift, way: Way, edit best: Suggestion?) {
   new = @suggestion(minutes, way) else return
-  if not (best is some(kept) and kept.rank() <= new.rank()) { best = new }
+  if not (best is some(kept) and @rank(kept) <= @rank(new)) { best = new }
 }
 
-// Returns none unless this change is possible, shortens the wait and lengthens no other.
+// Returns none unless this change is possible, shortens a wait that it's for and lengthens none.
 fn Aim.suggestion(self, minutes: Shift, way: Way) -> Suggestion? {
-  before = @schedule.routes[@index]
   changed = try way.apply(@schedule.timetable.processions[@index], minutes)
-  route = passages_of(@index, changed, before.map(passage => passage.crossing))
-  wait_left = moved(@conflict.waiter, route).wait_for(moved(@conflict.holder, route))
+  if @purpose is :plan(agreed) and not is_near(agreed, changed) { return none }
+
+  route = retimed(@schedule, @index, changed)
   proof moved_waits(@schedule, @index, changed, route)
   proof one_route_decides(@schedule, @index, changed, route)
-  if wait_left >= @conflict.wait() or lengthens_a_wait(@schedule, route) { return none }
+  if lengthens_a_wait(@schedule, route) { return none }
 
+  wait_left = @conflicts.sum(conflict => wait_with(route, conflict))
+  if wait_left >= waiting(@conflicts) { return none }
+
+  before = @schedule.routes[@index]
   minutes_in_all = route.sum(passage => (passage.head - before[passage.stop].head).abs())
   Suggestion { index: @index, minutes, way, changed, minutes_in_all, wait_left }
+}
+
+fn retimed(schedule: Schedule, index: Size, changed: Procession) -> List<Passage> {
+  passages_of(index, changed, schedule.routes[index].map(passage => passage.crossing))
+}
+
+fn wait_with(route: [Passage], conflict: Conflict) -> Int {
+  moved(conflict.waiter, route).wait_for(moved(conflict.holder, route))
 }
 
 // What becomes of a passage if one procession takes the times in `route`.
