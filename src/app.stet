@@ -2,6 +2,7 @@
 import ./conflicts { Passage }
 import ./form { Field, Form }
 import ./offers { Offers }
+import ./plan { Plan }
 import ./procession { Problem, Procession, Stop, is_safe_change }
 import ./schedule { Schedule }
 import ./suggestions
@@ -32,8 +33,9 @@ pub type App {
   pub stop: Size = 0,
   pub conflict: Size = 0,
   pub offer: Size = 0,
-  // At most one of these three dialogs is open, and the timetable stays as it is meanwhile.
+  // At most one of these four dialogs is open, and the timetable stays as it is meanwhile.
   pub readonly offers: Offers? = none,
+  pub readonly plan: Plan? = none,
   pub form: Form? = none,
   pub is_confirming_removal: Bool = false,
   // Shown until the next key.
@@ -45,6 +47,7 @@ pub type App {
 }
   // What's on offer is right for the timetable as it stands now.
   claim if @offers is some(offers) { identical(offers.schedule, @schedule) }
+  claim if @plan is some(plan) { identical(plan.before, @schedule) }
   // Whatever a key does, every timetable that undo or redo could get back before it still can be.
   claim every method except [restore] {
     history(old @undo_stack, old @schedule.timetable, old @redo_stack)
@@ -119,7 +122,7 @@ fn App.version(self, procession: Size, stop: Size) -> Frozen<Version> {
 }
 
 fn App.restore(edit self, version: Version) {
-  @offers = none
+  (@offers, @plan) = (none, none)
   @schedule = Frozen.of(Schedule.new(version.timetable))
   @procession = min(version.procession, max(@processions().size - 1, 0))
   @stop = version.stop
@@ -209,14 +212,50 @@ pub fn App.ask_for_offers(edit self) {
   @work()
 }
 
-pub fn App.is_working(self) -> Bool { @offers is some(offers) and offers.changes is none }
+pub fn App.ask_for_plan(edit self) {
+  claim @schedule.timetable == old @schedule.timetable
+
+  if @schedule.conflicts.is_empty() {
+    @notice = :done("There's nothing to settle.")
+    return
+  }
+
+  @plan = Plan.new(@schedule)
+  @work()
+}
+
+pub fn App.is_working(self) -> Bool {
+  (@offers is some(offers) and offers.changes is none)
+    or (@plan is some(plan) and not plan.is_done())
+}
 
 // Searches for a moment more.
 pub fn App.work(edit self) {
+  claim @schedule.timetable == old @schedule.timetable
+
   if edit @offers is some(offers) { offers.advance(effort_at_a_time) }
+  if edit @plan is some(plan) { plan.advance(effort_at_a_time) }
+  if @plan is some(plan) and plan.is_done() and plan.after.timetable == plan.before.timetable {
+    @plan = none
+    @refuse("No change that was tried shortens any wait.")
+  }
 }
 
-pub fn App.close_offers(edit self) { @offers = none }
+// Drops the offers or the plan, whether or not they're ready.
+pub fn App.dismiss(edit self) {
+  claim @schedule.timetable == old @schedule.timetable
+
+  (@offers, @plan) = (none, none)
+}
+
+// It's one change, so one undo takes it all back.
+pub fn App.apply_plan(edit self) {
+  claim old @plan is some(plan) and @schedule.timetable == plan.after.timetable
+
+  plan = @plan.take() else panic("there's no plan")
+  @change(plan.after.timetable)
+  @notice = :done("The plan is applied. Press u to undo.")
+}
 
 // Applies the selected offer.
 pub fn App.accept(edit self) {

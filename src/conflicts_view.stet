@@ -1,10 +1,12 @@
-// The day's conflicts, and the changes that are offered for each.
+// The day's conflicts, the changes that are offered for each, and the plan for them all.
 import unicode
 import extra/term_ui as ui
+import extra/tui { Style }
 import ./app { App }
 import ./clock
-import ./conflicts { Conflict }
+import ./conflicts { Conflict, waiting }
 import ./departure
+import ./procession { Procession }
 import ./schedule { Schedule }
 import ./styles
 import ./suggestions { Suggestion }
@@ -35,11 +37,14 @@ const columns = [
 pub const keys: List<Text> = [
   "↑↓ conflict",
   "Enter suggest changes",
+  "s plan the day",
   "w waiting route",
   "b blocking route",
 ]
 
 pub fn show(edit app: App) {
+  if ui.is_pressed(:char('s')) { app.ask_for_plan() }
+
   schedule = app.schedule
   if schedule.conflicts.is_empty() {
     ui.text("No procession keeps another waiting.", style: styles.good)
@@ -69,7 +74,9 @@ pub fn show(edit app: App) {
   if ui.is_pressed(:enter) { app.ask_for_offers() }
   if ui.is_pressed(:char('w')) { app.go_to(conflict.waiter) }
   if ui.is_pressed(:char('b')) { app.go_to(conflict.holder) }
-  if app.is_working() { working_dialog(edit app) } else { offers_dialog(edit app) }
+  if app.is_working() { return working_dialog(edit app) }
+  offers_dialog(edit app)
+  plan_dialog(edit app)
 }
 
 fn working_dialog(edit app: App) {
@@ -77,7 +84,7 @@ fn working_dialog(edit app: App) {
     ui.spinner(title: "Working…")
     ui.label("Esc give up", style: styles.muted)
     if ui.every("work", 1ms) { app.work() }
-    if ui.is_pressed(:escape) { app.close_offers() }
+    if ui.is_pressed(:escape) { app.dismiss() }
   })
 }
 
@@ -121,7 +128,7 @@ fn offers_dialog(edit app: App) {
         if ui.is_pressed(:enter) { app.accept() }
       }
 
-      if ui.is_pressed(:escape) { app.close_offers() }
+      if ui.is_pressed(:escape) { app.dismiss() }
     },
   )
 }
@@ -143,15 +150,21 @@ fn headline(offer: Suggestion, width: Size) -> Text {
 
 fn shortened(name: Str, room: Int) -> Text { unicode.truncate(name, max(room, min_name_width)) }
 
-fn new_times(schedule: Schedule, offer: Suggestion) -> Text {
+// A line for each time that differs.
+fn moved_times(before: Procession, after: Procession) -> List<Text> {
   var lines = List<Text>()
-  for i, before in schedule.timetable.processions[offer.index].stops {
-    after = offer.changed.stops[i]
-    if after.head != before.head {
-      lines.push("{clock.label(before.head)} → {clock.label(after.head)}  {before.landmark}")
+  for i, stop in before.stops {
+    head = after.stops[i].head
+    if head != stop.head {
+      lines.push("{clock.label(stop.head)} → {clock.label(head)}  {stop.landmark}")
     }
   }
 
+  lines
+}
+
+fn new_times(schedule: Schedule, offer: Suggestion) -> Text {
+  var lines = moved_times(schedule.timetable.processions[offer.index], offer.changed)
   if lines.size > max_times_shown {
     hidden = lines.size - (max_times_shown - 1)
     lines.truncate(max_times_shown - 1)
@@ -162,4 +175,25 @@ fn new_times(schedule: Schedule, offer: Suggestion) -> Text {
     "No fixed time moves, and no street is walked above {offer.changed.brotherhood.pace} m/min."
   )
   lines.join("\n")
+}
+
+fn plan_dialog(edit app: App) {
+  plan = copy app.plan else return
+  before = plan.before
+  after = plan.after
+  var rows = List<(Text, Style)>()
+  for index, procession in before.timetable.processions {
+    times = moved_times(procession, after.timetable.processions[index])
+    if not times.is_empty() { rows.push((procession.brotherhood.name, styles.strong)) }
+    for time in times { rows.push((time, styles.plain)) }
+  }
+
+  ui.dialog("plan", "A plan for the day", width: :fixed(80), height: :percent(75), gap: 1, () => {
+    counts = "Conflicts {before.conflicts.size} → {after.conflicts.size}"
+    ui.text("{counts}, waiting {waiting(before.conflicts)} → {waiting(after.conflicts)} min")
+    ui.scroll_list("times", rows.size, i => ui.text(rows[i].0, style: rows[i].1))
+    ui.label("Enter apply   ↑↓ scroll   Esc close", style: styles.muted)
+    if ui.is_pressed(:enter) { app.apply_plan() }
+    if ui.is_pressed(:escape) { app.dismiss() }
+  })
 }

@@ -255,26 +255,27 @@ test "the offer that's applied is the one that was chosen" {
   expect driver.app.processions().map(procession => heads(procession)).join(" ") == expected
 }
 
-test "no other key changes the timetable while offers are open" {
+test "no other key changes the timetable while offers or a plan are open" {
   var driver = Driver.example()
-  _ = driver.press(down + "++u2\r")
+  _ = driver.press(down + "++u2" + each("\r", "s"))
   before = driver.app.schedule.timetable
-  expect driver.press(each("u", "r", "1+", "w-", "1d", "1Dy")).contains("Enter apply")
+  expect driver.press(each("u", "r", "1+", "w-", "1d", "1Dy", "s")).contains("Enter apply")
   expect driver.app.schedule.timetable == before
 }
 
 test "a long search says that it's working, and takes no key for an answer" {
   var driver = Driver.new(a_long_search())
-  expect driver.press("2\r").contains("Working")
+  (key, result) = each(("\r", "La Cena leaves 10 min later: no wait"), ("s", "Conflicts 1 → 0"))
+  expect driver.press("2" + key).contains("Working")
   expect driver.press("\ru1+").contains("Esc give up")
-  expect driver.wait().contains("La Cena leaves 10 min later: no wait")
+  expect driver.wait().contains(result)
   expect driver.app.schedule.timetable == a_long_search()
 }
 
 test "Esc gives up a long search" {
   var driver = Driver.new(a_long_search())
-  expect driver.press("2\r").contains("Working")
-  expect not driver.press(escape).contains("Working") and driver.app.offers is none
+  expect driver.press("2" + each("\r", "s")).contains("Working")
+  expect not driver.press(escape).contains("Working") and not driver.app.is_working()
   expect driver.press("u").contains("There's nothing to undo.")
 }
 
@@ -285,6 +286,7 @@ table Action | keys: Str {
   next_route | "1\x1b[C"
   next_wait  | "2\x1b[B"
   take_offer | "2\r\r\x1b"
+  take_plan  | "2s\r\x1b"
 }
 
 type Actions = List<Action> where it.size <= 16
@@ -293,7 +295,11 @@ fn fixed_times(timetable: Timetable) -> List<List<procession.Stop>> {
   timetable.processions.map(procession => procession.stops.filter(stop => stop.is_fixed))
 }
 
-test "no run of +, - and offers moves a fixed time" (a: Sketch, b: Sketch, actions: Actions) {
+test "no run of +, -, offers and plans moves a fixed time" (
+  a: Sketch,
+  b: Sketch,
+  actions: Actions,
+) {
   timetable = sketched([a, b])
   var driver = Driver.new(timetable)
   for action in actions { _ = driver.press(action.keys) }
@@ -321,4 +327,129 @@ test "a cathedral time that a file says is free can be moved" {
   var driver = at_the_cathedral(`, "fixed": false`)
   expect not driver.press("").contains("*") and not driver.press(right).contains("*")
   expect driver.press("2\r").contains("La Cena leaves 10 min later: no wait")
+}
+
+// The rows of the dialog that have anything on them.
+fn dialog_rows(screen: Str) -> List<Text> {
+  screen.lines()
+    .filter(line => line.starts_with("│"))
+    .map(line => line.replace("│", "").replace("┃", ""))
+    .filter_map(row => if row.is_blank() { none } else { copy row.trim() })
+}
+
+const plan_keys = "Enter apply ↑↓ scroll Esc close"
+
+fn all_heads(driver: Driver) -> List<Text> { driver.app.processions().map(route => heads(route)) }
+
+test "a plan moves each time 20 minutes at most, and s again starts afresh" {
+  var driver = Driver.new(timetable_of([
+    in_pairs("La Paz", "Cuna 23:40", 2400),
+    in_pairs("La Cena", "Cuna 23:50", 2400),
+  ]))
+  expect driver.press("2").contains("s\u{a0}plan")
+  expect dialog_rows(driver.press("s")) == [
+    "Conflicts 1 → 1, waiting 50 → 10 min",
+    "La Paz",
+    "23:40 → 23:20 Cuna",
+    "La Cena",
+    "23:50 → 00:10+1 Cuna",
+    plan_keys,
+  ]
+
+  for (typed, expected) in [
+    (escape, ["23:40", "23:50"]),
+    ("s\r", ["23:20", "00:10+1"]),
+    ("u", ["23:40", "23:50"]),
+    ("r", ["23:20", "00:10+1"]),
+  ] {
+    expect dialog_rows(driver.press(typed)) == []
+      and all_heads(driver).join(" ") == expected.join(" ")
+  }
+
+  expect driver.press("s").contains("Conflicts 1 → 0, waiting 10 → 0 min")
+}
+
+test "a plan settles every conflict that it can, and lists only those who move" {
+  var driver = Driver.new(
+    timetable_of(
+      on_the_way_home() + [
+        in_pairs("El Amor", "Cuna 22:00*", 1200),
+        in_pairs("La Hiniesta", "Cuna 22:25", 1200),
+        in_pairs("La Estrella", "Triana 18:00"),
+      ]
+    )
+  )
+  expect dialog_rows(driver.press("2s")) == [
+    "Conflicts 2 → 0, waiting 15 → 0 min",
+    "La Cena",
+    "20:50 → 21:00 Arenal",
+    "La Hiniesta",
+    "22:25 → 22:30 Cuna",
+    plan_keys,
+  ]
+  expect driver.press("\rs").contains("There's nothing to settle.")
+}
+
+test "if nothing helps, s says so and leaves nothing to undo" {
+  var driver = Driver.new(timetable_of([
+    in_pairs("La Paz", "Catedral 21:00*", 1200),
+    in_pairs("La Cena", "Catedral 21:20*", 1200),
+  ]))
+  expect driver.press("2").contains("21:20 Catedral La Cena La Paz 10 min")
+  expect driver.press("\r").contains("None of the changes that were tried")
+  expect driver.press(escape + "s").contains("No change that was tried shortens any wait.")
+  expect driver.press("u").contains("There's nothing to undo.")
+}
+
+test "s does nothing on the other screens" {
+  var driver = Driver.example()
+  _ = driver.press(each("1", "3", "4") + "s")
+  expect driver.app.plan is none
+}
+
+test "every time of a long plan can be scrolled to" {
+  // There's no time to spare, so a later start moves all 40 landmarks.
+  route = List.filled_by(40, i => "Corner{i} {clock.label(1200 + 10 * i)}").join(",")
+  var driver = Driver.new(timetable_of([
+    in_pairs("La Paz", "Corner0 19:35*", 1200),
+    in_pairs("La Cena", route),
+  ]))
+  _ = driver.press("2s")
+  var seen = Set.of(dialog_rows(driver.wait()))
+  for _ in 0..40 {
+    rows = dialog_rows(driver.press(down))
+    expect rows.first() == "Conflicts 1 → 0, waiting 5 → 0 min" and rows.last() == plan_keys
+    seen.extend(rows)
+  }
+
+  for i in 0..40 {
+    expect seen.has("{clock.label(1200 + 10 * i)} → {clock.label(1205 + 10 * i)} Corner{i}")
+  }
+}
+
+test "applying a plan does exactly what it showed" (a: Sketch, b: Sketch, c: Sketch) {
+  var driver = Driver.new(sketched([a, b, c]), (80, 40))
+  before = driver.app.schedule
+  _ = driver.press("2s")
+  shown = dialog_rows(driver.wait())
+  if shown.is_empty() { return }
+
+  _ = driver.press("\r")
+  after = driver.app.schedule
+  (was, now) = (waits(before).values(), waits(after).values())
+  var done: List<Text> = [
+    "Conflicts {was.size} → {now.size}, waiting {was.sum()} → {now.sum()} min",
+  ]
+  for index, route in before.timetable.processions {
+    changed = after.timetable.processions[index]
+    if changed != route { done.push(route.brotherhood.name) }
+    for i, stop in route.stops {
+      if changed.stops[i] == stop { continue }
+      done.push("{clock.label(stop.head)} → {clock.label(changed.stops[i].head)} {stop.landmark}")
+    }
+  }
+
+  expect shown == done + [plan_keys]
+  _ = driver.press("u")
+  expect driver.app.schedule.timetable == before.timetable
 }

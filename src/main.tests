@@ -5,7 +5,7 @@ import server/scenarios {
   CommandResult, HostProcess, becomes_true, main_host, read_file, read_file_bytes, write_file,
   run_command, start_command,
 }
-import ./builders { Sketch, sketched }
+import ./builders { Sketch, a_long_search, heads, in_pairs, sketched, timetable_of }
 
 const example_json: [u8] = embed "../examples/palm-sunday.json"
 
@@ -176,7 +176,8 @@ test "of two copies that save at once, one is told, and can choose either versio
 }
 
 test "L doesn't load the file from under an open dialog" with scenarios {
-  (dialog, shown) = each(("n", "New brotherhood"), ("D", "y remove"), ("2\r", "Enter apply"))
+  (dialog, shown) =
+    each(("n", "New brotherhood"), ("D", "y remove"), ("2\r", "Enter apply"), ("2s", "Enter apply"))
   with_example(() => {
     app = open("day.json")
     write_file("day.json", `{"processions": []}`)
@@ -188,6 +189,38 @@ test "L doesn't load the file from under an open dialog" with scenarios {
     press(app, "\x1b", "Holy Monday")
     expect becomes_true(1s, () => not screen(app).contains(shown))
     press(app, "L", "Loaded the file")
+  })
+}
+
+fn saved_heads(path: Str) -> Text {
+  file_format.decode(read_file(path) else "").processions.map(route => heads(route)).join(" ")
+}
+
+test "a plan reaches the file only once it's agreed, and all at once" with scenarios {
+  day = file_format.encode(timetable_of([
+    in_pairs("La Paz", "Cuna 23:40", 2400),
+    in_pairs("La Cena", "Cuna 23:50", 2400),
+  ]))
+  with_example(() => {
+    write_file("cuna.json", day)
+    app = open("cuna.json")
+    press(app, "2s", "Conflicts 1 → 1, waiting 50 → 10 min")
+    press(app, "\x1b", "Kept waiting")
+    expect not becomes_true(1s, () => read_file("cuna.json") != day)
+
+    for (keys, times) in [("s\r", "23:20 00:10+1"), ("u", "23:40 23:50"), ("r", "23:20 00:10+1")] {
+      app.type_text(keys)
+      expect becomes_true(1s, () => saved_heads("cuna.json") == times)
+    }
+  })
+}
+
+test "a long search goes on by itself, and a change just before it is saved" with scenarios {
+  with_example(() => {
+    write_file("long.json", file_format.encode(a_long_search()))
+    app = open("long.json")
+    press(app, "tHoly Monday\r2s", "Conflicts 1 → 0")
+    expect becomes_true(1s, () => saved_title("long.json") == "Holy Monday")
   })
 }
 

@@ -82,5 +82,5 @@ test "whatever keys are pressed, undo leads back to the start and redo to the en
 
 test "a screen of any size can be drawn" (columns: u8, rows: u8) {
   var driver = Driver.new(file_format.example(), (Int(columns), Int(rows % 64)))
-  expect driver.press(each("", "a", "D", "2", "2\r", "3", "4")).lines().size <= rows % 64 + 1
+  expect driver.press(each("", "a", "D", "2", "2\r", "2s", "3", "4")).lines().size <= rows % 64 + 1
 }
