@@ -211,12 +211,28 @@ fn Search.step(edit self, edit effort: Int) {
   stops = @aim.schedule.routes[@aim.index].size
   minutes: Shift = if @aim.direction is :earlier { -@size } else { @size }
   for last in @first..stops {
+    effort -= stops
+    if @aim.is_barred(minutes, last) { break }
+
     if @first == 0 { @aim.try_change(minutes, :departure(last), edit @best) }
     @aim.try_change(minutes, :stretch(@first, last), edit @best)
-    effort -= stops
   }
 
   (@size, @first) = if @first + 1 < stops { (@size, @first + 1) } else { (@size + 1, 0) }
+}
+
+// Whether it's plain, without working out any tail, that this stop can't move by these minutes. On
+// a busy day that rules out most changes.
+fn Aim.is_barred(self, minutes: Shift, stop: Size) -> Bool {
+  before = @schedule.routes[@index][stop]
+  head = before.head + minutes
+  @schedule.timetable.processions[@index].stops[stop].is_fixed
+    or (@purpose is :plan(agreed) and (head - agreed.stops[stop].head).abs() > max_minutes)
+    or @schedule.crossings[before.crossing].passages.any(
+      other => other.procession != @index
+        and other.head < head
+        and other.tail - head > before.wait_for(other)
+    )
 }
 
 fn Aim.try_change(self, minutes: Shift, way: Way, edit best: Suggestion?) {

@@ -1,9 +1,10 @@
 #!/usr/bin/env python3
 """Runs the built program on far more than a real day: by default, a whole week's brotherhoods at once.
+Then times the offers and the plan for a crowded day of 10 brotherhoods with 30 landmarks each.
 
 Usage: large.py [BROTHERHOODS LANDMARKS]
 """
-import fcntl, json, os, pty, random, select, struct, subprocess, sys, termios, time
+import contextlib, fcntl, json, os, pty, random, select, struct, subprocess, sys, termios, time
 
 program = os.environ["PROGRAM"]
 brotherhoods, landmarks = map(int, sys.argv[1:] or (70, 60))
@@ -14,15 +15,15 @@ def label(minute):
     return f"{minute // 60 % 24:02}:{minute % 60:02}" + ("+1" if minute >= 1440 else "")
 
 
-def procession(number):
-    head, stops = rng.randrange(14 * 60, 25 * 60), []
-    for index, corner in enumerate(rng.sample(range(3 * landmarks), landmarks)):
+def procession(number, landmarks, corners, hours, fixed):
+    head, stops = rng.randrange(14 * 60, (14 + hours) * 60), []
+    for index, corner in enumerate(rng.sample(range(corners), landmarks)):
         stops.append({
             "landmark": f"Corner {corner}",
             "head": label(head),
             "metres": rng.randrange(20, 100) if index else 0,
             "abreast": rng.randrange(1, 5),
-            "fixed": index == landmarks // 2,
+            "fixed": index == fixed,
         })
         head += rng.randrange(3, 8)
     return {
@@ -34,8 +35,47 @@ def procession(number):
     }
 
 
-with open("large.json", "w") as file:
-    json.dump({"processions": [procession(n) for n in range(brotherhoods)]}, file)
+def write_day(path, brotherhoods, *route):
+    with open(path, "w") as file:
+        json.dump({"processions": [procession(n, *route) for n in range(brotherhoods)]}, file)
+
+
+@contextlib.contextmanager
+def on_screen(path):
+    """Opens the file on a terminal, gives a function that types into it, and quits."""
+    terminal, child_end = pty.openpty()
+    fcntl.ioctl(child_end, termios.TIOCSWINSZ, struct.pack("HHHH", 24, 80, 0, 0))
+    child = subprocess.Popen(
+        [program, path], stdin=child_end, stdout=child_end, stderr=child_end,
+        env={**os.environ, "TERM": "xterm"}, start_new_session=True,
+        preexec_fn=lambda: fcntl.ioctl(0, termios.TIOCSCTTY, 0),
+    )
+
+    def press(keys, expected):
+        """Types the keys, and returns the seconds until a word is drawn."""
+        started, output = time.monotonic(), b""
+        os.write(terminal, keys)
+        while expected not in output:
+            is_in_time = time.monotonic() - started < 60 and select.select([terminal], [], [], 60)[0]
+            assert is_in_time, (keys, expected, output[-500:])
+            output += os.read(terminal, 1 << 16)
+        seconds = time.monotonic() - started
+        print(f"{keys}: {seconds:.2f} s")
+        return seconds
+
+    try:
+        press(b"", b"Landmark")
+        yield press
+        os.write(terminal, b"q")
+        while child.poll() is None:
+            if select.select([terminal], [], [], 0.05)[0]:
+                os.read(terminal, 1 << 16)
+        assert child.returncode == 0
+    finally:
+        child.kill()
+
+
+write_day("large.json", brotherhoods, landmarks, 3 * landmarks, 11, landmarks // 2)
 
 started = time.monotonic()
 sheets = subprocess.run([program, "large.json", "--print"], capture_output=True, check=True).stdout
@@ -43,39 +83,22 @@ print(f"--print: {time.monotonic() - started:.2f} s")
 assert sheets.count(b"itinerary for marshals") == brotherhoods
 assert sheets.count(b": waits ") == sheets.count(b": holds up ") > 0
 
-terminal, child_end = pty.openpty()
-fcntl.ioctl(child_end, termios.TIOCSWINSZ, struct.pack("HHHH", 24, 80, 0, 0))
-child = subprocess.Popen(
-    [program, "large.json"], stdin=child_end, stdout=child_end, stderr=child_end,
-    env={**os.environ, "TERM": "xterm"}, start_new_session=True,
-    preexec_fn=lambda: fcntl.ioctl(0, termios.TIOCSCTTY, 0),
-)
-
-
-def press(keys, expected):
-    """Types the keys, and waits for a word to be drawn."""
-    started, output = time.monotonic(), b""
-    os.write(terminal, keys)
-    while expected not in output:
-        assert select.select([terminal], [], [], 60)[0], (keys, expected, output[-500:])
-        output += os.read(terminal, 1 << 16)
-    print(f"{keys}: {time.monotonic() - started:.2f} s")
-
-
-try:
-    press(b"", b"Landmark")
+with on_screen("large.json") as press:
     press(b"d", b"Removed")
     press(b"2", b"Kept")
     press(b"\r", b"Changes")
-    press(b"\x1b3", b"scroll")
+    press(b"\x1bs", b"Working")
+    time.sleep(0.5)  # So that Esc arrives in the middle of the search.
+    assert press(b"\x1b3", b"scroll") < 5
     press(b"4p", b"Wrote")
-    os.write(terminal, b"q")
-    while child.poll() is None:
-        if select.select([terminal], [], [], 0.05)[0]:
-            os.read(terminal, 1 << 16)
-    assert child.returncode == 0
-finally:
-    child.kill()
 
 with open("large.json") as file:
     assert len(json.load(file)["processions"][0]["stops"]) == landmarks - 1
+
+# With no fixed time, every stretch has to be tried.
+write_day("crowded.json", 10, 30, 45, 3, None)
+with on_screen("crowded.json") as press:
+    press(b"2", b"Kept")
+    assert press(b"\r", b"Changes") < 1
+    assert press(b"\x1bs", b"A plan for") < 10
+    press(b"\r", b"applied")
