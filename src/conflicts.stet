@@ -65,6 +65,14 @@ pub spec fn Passage.has_stop_of(self, other: Passage) -> Bool {
   @procession == other.procession and @stop == other.stop
 }
 
+// Whoever is kept waiting after was already kept waiting there before, by the same procession, for
+// at least as long.
+pub spec fn are_no_worse(before: [Conflict], after: [Conflict]) -> Bool {
+  every now in after {
+    any was in before { now.has_stops_of(was) and now.wait() <= was.wait() }
+  }
+}
+
 pub fn between(a: Passage, b: Passage) -> Conflict? {
   claim (result is not none) == collide(a, b)
   claim if result is some(found) { found.is_between(a, b) and found.is_real() }

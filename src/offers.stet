@@ -2,7 +2,9 @@
 import ./conflicts { Conflict }
 import ./departure { Shift }
 import ./schedule { Schedule }
-import ./suggestions { Search, Suggestion, Way, both_ways, outcome }
+import ./suggestions { Aim, Search, Suggestion, Way, both_ways, cover, outcome }
+
+part proofs/offers
 
 pub type Offers {
   pub readonly schedule: Frozen<Schedule>,
@@ -13,6 +15,9 @@ pub type Offers {
   searches: List<Search>,
 }
   claim @schedule.conflicts.has(@conflict)
+  claim every search in @searches { is_for(search.aim, @schedule, @conflict) }
+  claim cover(@searches, @conflict.waiter.procession)
+    and cover(@searches, @conflict.holder.procession)
   claim if @changes is some(offers) {
     every offer in offers {
       offer.is_safe(@schedule.timetable.processions) and offer.eases(@schedule, @conflict)
@@ -26,38 +31,51 @@ pub type Offers {
     }
   }
 
-// Whichever change would help, one that's as good is offered, for the same procession and in the
-// same direction.
 spec fn miss_nothing(offers: [Suggestion], schedule: Schedule, conflict: Conflict) -> Bool {
   every index: Size {
     every minutes: Shift {
-      every way: Way {
-        if outcome(schedule, conflict, index, minutes, way) is some(wait) {
-          any offer in offers {
-            offer.goes_like(index, minutes) and offer.is_as_good_as(wait, minutes)
-          }
-        }
-      }
+      every way: Way { is_matched(offers, schedule, conflict, index, minutes, way) }
     }
+  }
+}
+
+// If this change would help, one that's as good is offered, for the same procession and in the same
+// direction.
+spec fn is_matched(
+  offers: [Suggestion],
+  schedule: Schedule,
+  conflict: Conflict,
+  index: Size,
+  minutes: Shift,
+  way: Way,
+) -> Bool {
+  wait = outcome(schedule, conflict, index, minutes, way) else return true
+  any offer in offers {
+    offer.goes_like(index, minutes) and offer.is_as_good_as(wait, minutes)
   }
 }
 
 pub fn Offers.new(schedule: Frozen<Schedule>, conflict: Conflict) -> Offers {
   proved require schedule.conflicts.has(conflict)
 
-  var involved: List<Size> = [conflict.waiter.procession]
-  involved.push_unique(conflict.holder.procession)
-  searches = involved.flat_map(index => both_ways(schedule, [conflict], index, :offer))
+  (waiter, holder) = (conflict.waiter.procession, conflict.holder.procession)
+  var searches = both_ways(schedule, [conflict], waiter, :offer)
+  if holder != waiter {
+    searches.append(both_ways(schedule, [conflict], holder, :offer))
+  }
+
   Offers { schedule, conflict, searches }
 }
 
 // Searches on, with about this much effort.
 pub fn Offers.advance(edit self, effort: Int) {
+  claim identical(@schedule, old @schedule) and @conflict == old @conflict
+
   var left = effort
-  for edit search in @searches { search.advance(edit left) }
-  if not @searches.all(search => search.is_done()) { return }
+  if not suggestions.advance(edit @searches, edit left) { return }
 
   var changes = @searches.filter_map(search => search.best)
   changes.sort_by(offer => (offer.wait_left, offer.minutes.abs()))
+  proof both_ways_are_enough(@schedule, @conflict, @searches, changes)
   @changes = changes
 }

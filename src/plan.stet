@@ -2,9 +2,13 @@
 //
 // It goes round the processions, and takes a change for each one's conflicts if there is any. Each
 // change cuts the waiting, so a round comes in which there's none to take, and that's the end.
-import ./conflicts { Conflict }
+import ./conflicts { Conflict, are_no_worse }
+import ./departure { Shift }
+import ./procession { Procession, is_safe_change }
 import ./schedule { Schedule }
-import ./suggestions { Search, Suggestion, both_ways }
+import ./suggestions { Aim, Search, Suggestion, Way, both_ways, cover, outcome }
+
+part proofs/plan
 
 pub type Plan {
   pub readonly before: Frozen<Schedule>,
@@ -14,32 +18,93 @@ pub type Plan {
   has_round_changed: Bool = false,
   searches: List<Search> = [],
 }
+  claim is_small_retiming(@before, @after)
+  claim are_no_worse(@before.conflicts, @after.conflicts)
+  claim @turn < @after.routes.size or (@turn == @after.routes.size and not @has_round_changed)
+  claim @has_round_changed or every index in 0..@turn { is_settled(@before, @after, index) }
+  claim @searches.is_empty() or cover(@searches, @turn)
+  claim every search in @searches { is_for(search.aim, @before, @after, @turn) }
+
+// Only times differ. None of those is fixed, needs more than the pace, has moved by more than 20
+// minutes or belongs to a procession that was in no conflict.
+spec fn is_small_retiming(before: Schedule, after: Schedule) -> Bool {
+  was = before.timetable.processions
+  now = after.timetable.processions
+  after.timetable.title == before.timetable.title
+    and now.size == was.size
+    and every i in 0..was.size {
+      is_safe_change(was[i], now[i])
+        and is_within_limit(was[i], now[i])
+        and (now[i] == was[i] or is_in_conflict(before, i))
+    }
+}
+
+spec fn is_in_conflict(schedule: Schedule, index: Int) -> Bool {
+  any conflict in schedule.conflicts {
+    conflict.holder.procession == index or conflict.waiter.procession == index
+  }
+}
+
+spec fn is_within_limit(agreed: Procession, changed: Procession) -> Bool {
+  changed.stops.size == agreed.stops.size and every i in 0..agreed.stops.size {
+    -20 <= changed.stops[i].head - agreed.stops[i].head <= 20
+  }
+}
+
+// No change to this procession that's within the limit would shorten a wait and lengthen none.
+spec fn is_settled(before: Schedule, after: Schedule, index: Size) -> Bool {
+  agreed = before.timetable.processions.get(index) else return false
+  route = after.timetable.processions.get(index) else return false
+  every minutes: Shift {
+    every way: Way {
+      if way.apply(route, minutes) is some(changed) and is_within_limit(agreed, changed) {
+        every conflict in after.conflicts { outcome(after, conflict, index, minutes, way) is none }
+      }
+    }
+  }
+}
 
 pub fn Plan.new(schedule: Frozen<Schedule>) -> Plan { Plan { before: schedule, after: schedule } }
 
-pub fn Plan.is_done(self) -> Bool { @turn == @after.routes.size }
+pub fn Plan.is_done(self) -> Bool {
+  claim if result {
+    every index in 0..@after.routes.size { is_settled(@before, @after, index) }
+  }
+
+  @turn == @after.routes.size
+}
 
 // Plans on, with about this much effort.
 pub fn Plan.advance(edit self, effort: Int) {
+  claim identical(@before, old @before)
+
   var left = effort
   while left > 0 and not @is_done() {
     if @searches.is_empty() { @search(@turn) }
-    for edit search in @searches { search.advance(edit left) }
-    if @searches.all(search => search.is_done()) { @choose(edit left) }
+    if suggestions.advance(edit @searches, edit left) { @choose(edit left) }
   }
 }
 
 // Starts to look for changes to this procession that ease the turn's conflicts.
 fn Plan.search(edit self, index: Size) {
+  proved require index < @after.routes.size
+  proved require index == @turn or not @searches.is_empty()
+
   conflicts = @after.conflicts.filter(conflict => conflict.involves(@turn))
   agreed = @before.timetable.processions[index]
   @searches.append(both_ways(@after, conflicts, index, :plan(agreed)))
 }
 
 fn Plan.choose(edit self, edit effort: Int) {
+  proved require @turn < @after.routes.size and not @searches.is_empty()
+  proved require every search in @searches { search.aim.beats_all(search.best) }
+
   aim = @searches[0].aim
   found = @searches.filter_map(search => search.best)
-  best = found.min_by(change => aim.rank(change)) else return @end_turn()
+  best = found.min_by(change => aim.rank(change)) else {
+    proof nothing_found_settles(@before, @after, @turn, @searches)
+    return @end_turn()
+  }
 
   // Only a party to every wait that this shortens could gain as much by a smaller change.
   eased = aim.eased_by(best)[0]
@@ -56,15 +121,23 @@ fn Plan.choose(edit self, edit effort: Int) {
 }
 
 fn Plan.apply(edit self, change: Suggestion) {
+  proved require @turn < @after.routes.size
+  proved require any search in @searches { search.best == change }
+
+  spec previous = @after.value
   var timetable = @after.timetable
   timetable.put(change.index, change.changed) catch _ { panic("a change keeps the name") }
   @after = Frozen.of(Schedule.new(timetable))
+  proof step_keeps_the_rules(@before, previous, @after, @turn, old @searches, change)
   @has_round_changed = true
   @searches.clear()
 }
 
 fn Plan.end_turn(edit self) {
+  proved require @turn < @after.routes.size
+  proved require @has_round_changed or is_settled(@before, @after, @turn)
+
   @searches.clear()
   @turn += 1
-  if @is_done() and @has_round_changed { (@turn, @has_round_changed) = (0, false) }
+  if @turn == @after.routes.size and @has_round_changed { (@turn, @has_round_changed) = (0, false) }
 }

@@ -31,6 +31,8 @@ pub spec fn is_move(
 // needs. Returns none if that would move a fixed time, or go outside the two days.
 pub fn moved(procession: Procession, minutes: Shift, first: Size, last: Size) -> Procession? {
   require first <= last < procession.stops.size
+  claim never panics
+  claim terminates
   claim if result is some(after) {
     is_safe_change(procession, after) and is_move(procession, after, minutes, first, last)
   }
@@ -51,18 +53,29 @@ pub fn moved(procession: Procession, minutes: Shift, first: Size, last: Size) ->
   }
 
   for i in last + 1..stops.size {
+    invariant every k in 1..stops.size { k == first or k == i or has_time(stops, k, pace) }
+
     earliest = stops[i - 1].head + walking_time(stops[i].metres, pace)
     if earliest <= stops[i].head { break }
     stops[i].head = try new_time(stops[i], earliest)
   }
 
   for i in reverse 0..first {
+    invariant every k in 1..stops.size { k == i or has_time(stops, k, pace) }
+
     latest = stops[i + 1].head - walking_time(stops[i + 1].metres, pace)
     if stops[i].head <= latest { break }
     stops[i].head = try new_time(stops[i], latest)
   }
 
   Procession.new(procession.brotherhood, stops) catch _ { panic("every street was given its time") }
+}
+
+// The street to this stop can be walked at this pace.
+spec fn has_time(stops: [Stop], at: Int, pace: Int) -> Bool {
+  0 < at < stops.size
+    and stops[at - 1].head < stops[at].head
+    and 0 < stops[at].metres <= pace * (stops[at].head - stops[at - 1].head)
 }
 
 fn new_time(stop: Stop, head: Int) -> Time? {

@@ -1,5 +1,5 @@
 // Looks for small changes to a route's times that would ease a conflict.
-import ./conflicts { Conflict, Passage, Span, is_listed, waiting, waiting_time }
+import ./conflicts { Conflict, Passage, Span, are_no_worse, is_listed, waiting, waiting_time }
 import ./departure { Shift, max_minutes }
 import ./procession { Procession, is_safe_change }
 import ./schedule { Schedule, is_on, is_route_of, passages_of }
@@ -17,7 +17,16 @@ pub fn Way.first(self) -> Size {
 }
 
 // Returns none if the procession can't be changed in this way.
-fn Way.apply(self, procession: Procession, minutes: Shift) -> Procession? {
+pub fn Way.apply(self, procession: Procession, minutes: Shift) -> Procession? {
+  // The claims about what's found rest on this, so it can't leave a change out.
+  claim every through in 0..departure.movable_stops(procession) {
+    if self == :departure(through) { result == departure.shifted(procession, minutes, through) }
+  }
+
+  claim if self is :stretch(first, last) and first <= last < procession.stops.size {
+    result == stretch.moved(procession, minutes, first, last)
+  }
+
   match self {
     :departure(through) if through < departure.movable_stops(procession) =>
       departure.shifted(procession, minutes, through)
@@ -57,6 +66,7 @@ pub spec fn Suggestion.is_safe(self, processions: [Procession]) -> Bool {
   before = processions.get(@index) else return false
   first = @way.first()
   is_safe_change(before, @changed)
+    and @way.apply(before, @minutes) == @changed
     and first < before.stops.size
     and @changed.stops[first].head == before.stops[first].head + @minutes
     and match @way {
@@ -99,8 +109,7 @@ pub spec fn Suggestion.eases(self, schedule: Schedule, conflict: Conflict) -> Bo
 }
 
 // What the coordinator sees once the offer is applied. The times have moved as it said, its
-// conflict is gone or is down to the wait that it said, and whoever is kept waiting was already
-// kept waiting there, by the same procession, for at least as long.
+// conflict is gone or is down to the wait that it said, and nobody has a new or a longer wait.
 pub spec fn Suggestion.is_carried_out(
   self,
   before: Schedule,
@@ -111,14 +120,14 @@ pub spec fn Suggestion.is_carried_out(
     and after.timetable.processions.get(@index) == @changed
     and @wait_left < conflict.wait()
     and (@wait_left == 0 or any now in after.conflicts { now.has_stops_of(conflict) })
-    and every now in after.conflicts {
-      (not now.has_stops_of(conflict) or now.wait() == @wait_left)
-        and any was in before.conflicts { now.has_stops_of(was) and now.wait() <= was.wait() }
-    }
+    and (every now in after.conflicts {
+      not now.has_stops_of(conflict) or now.wait() == @wait_left
+    })
+    and are_no_worse(before.conflicts, after.conflicts)
 }
 
-// The wait that this change would leave, or none if it's impossible, doesn't shorten
-// the wait or lengthens another.
+// The wait that this change would leave, or none if it's impossible, doesn't shorten the wait or
+// lengthens another.
 pub spec fn outcome(
   schedule: Schedule,
   conflict: Conflict,
@@ -155,6 +164,55 @@ pub data Aim {
   purpose: Purpose,
 }
 
+// The conflicts and the procession are the schedule's own.
+pub spec fn Aim.is_valid(self) -> Bool {
+  @index < @schedule.routes.size
+    and every conflict in @conflicts { @schedule.conflicts.has(conflict) }
+}
+
+spec fn Aim.allows(self, changed: Procession) -> Bool {
+  is_harmless(@schedule, @index, changed)
+    and if @purpose is :plan(agreed) { is_near(agreed, changed) }
+}
+
+spec fn Aim.waiting_if(self, changed: Procession) -> Int {
+  @conflicts.sum(conflict => wait_if(@index, changed, conflict.waiter, conflict.holder))
+}
+
+pub spec fn Aim.signed(self, minutes: Int) -> Int {
+  if @direction is :earlier { -minutes } else { minutes }
+}
+
+pub spec fn Aim.is_met_by(self, change: Suggestion) -> Bool {
+  change.index == @index
+    and @signed(change.minutes) > 0
+    and change.is_safe(@schedule.timetable.processions)
+    and @allows(change.changed)
+    and change.wait_left == @waiting_if(change.changed)
+    and change.wait_left < @conflicts.sum(conflict => conflict.wait())
+}
+
+// The waiting that this change would leave, or none if it doesn't meet the aim.
+pub spec fn Aim.outcome(self, minutes: Shift, way: Way) -> Int? {
+  changed = try way.apply(try @schedule.timetable.processions.get(@index), minutes)
+  left = @waiting_if(changed)
+  if left < @conflicts.sum(conflict => conflict.wait()) and @allows(changed) { left } else { none }
+}
+
+// If this change meets the aim, `best` is as good.
+pub spec fn Aim.beats(self, best: Suggestion?, minutes: Shift, way: Way) -> Bool {
+  left = @outcome(minutes, way) else return true
+  best is some(change) and change.is_as_good_as(left, minutes)
+}
+
+pub spec fn Aim.beats_all(self, best: Suggestion?) -> Bool {
+  every minutes: Shift {
+    every way: Way {
+      if @signed(minutes) > 0 { @beats(best, minutes, way) }
+    }
+  }
+}
+
 // The lowest is the best. A plan has no liking for departures, which often move more times.
 pub fn Aim.rank(self, change: Suggestion) -> (Int, Int, Bool, Int, Size) {
   gives_way = @purpose is :offer and change.way is not :departure(_)
@@ -182,6 +240,23 @@ pub type Search {
   size: Size = 1,
   first: Size = 0,
 }
+  claim @aim.is_valid() and @size > 0
+  claim if @best is some(change) { @aim.is_met_by(change) }
+  claim every minutes: Shift {
+    every way: Way {
+      if 0 < @aim.signed(minutes) < @size
+          or (@aim.signed(minutes) == @size and way.first() < @first) {
+        @aim.beats(@best, minutes, way)
+      }
+    }
+  }
+
+// Both directions are searched for this procession.
+pub spec fn cover(searches: [Search], index: Int) -> Bool {
+  (any search in searches {
+    search.aim.index == index and search.aim.direction is :earlier
+  }) and any search in searches { search.aim.index == index and search.aim.direction is :later }
+}
 
 // Starts a search for an earlier change to this procession, and one for a later.
 pub fn both_ways(
@@ -190,27 +265,62 @@ pub fn both_ways(
   index: Size,
   purpose: Purpose,
 ) -> List<Search> {
+  proved require index < schedule.routes.size
+  proved require every conflict in conflicts { schedule.conflicts.has(conflict) }
+  claim cover(result, index)
+  claim every search in result {
+    identical(search.aim, Aim {
+      schedule,
+      conflicts,
+      index,
+      direction: search.aim.direction,
+      purpose,
+    })
+  }
+
   Direction.all.map(direction => Search {
     aim: Aim { schedule, conflicts, index, direction, purpose },
   })
 }
 
+// Goes on with the searches until they're done, which makes the result true, or until they've used
+// up `effort`, which counts the tails that they work out.
+pub fn advance(edit searches: List<Search>, edit effort: Int) -> Bool {
+  claim searches.size == old searches.size
+  claim every i in 0..searches.size { identical(searches[i].aim, (old searches)[i].aim) }
+  claim if result {
+    every search in searches { search.aim.beats_all(search.best) }
+  }
+
+  for edit search in searches {
+    while effort > 0 and not search.is_done() { search.step(edit effort) }
+  }
+
+  searches.all(search => search.is_done())
+}
+
 // Once there's no wait left, no larger change can be better.
-pub fn Search.is_done(self) -> Bool {
+fn Search.is_done(self) -> Bool {
+  claim if result { @aim.beats_all(@best) }
+
+  proof no_wait_is_negative(@aim)
   @aim.conflicts.is_empty()
     or @size > max_minutes
     or (@best is some(offer) and offer.wait_left == 0 and offer.minutes.abs() < @size)
 }
 
-// Goes on until it's done, or has used up `effort`, which counts the tails that it works out.
-pub fn Search.advance(edit self, edit effort: Int) {
-  while effort > 0 and not @is_done() { @step(edit effort) }
-}
-
 fn Search.step(edit self, edit effort: Int) {
+  claim identical(@aim, old @aim)
+
   stops = @aim.schedule.routes[@aim.index].size
   minutes: Shift = if @aim.direction is :earlier { -@size } else { @size }
   for last in @first..stops {
+    invariant if @best is some(change) { @aim.is_met_by(change) }
+    invariant is_no_worse(old @best, @best)
+    invariant every way: Way {
+      if way.first() == @first and way.last() < last { @aim.beats(@best, minutes, way) }
+    }
+
     effort -= stops
     if @aim.is_barred(minutes, last) { break }
 
@@ -224,6 +334,15 @@ fn Search.step(edit self, edit effort: Int) {
 // Whether it's plain, without working out any tail, that this stop can't move by these minutes. On
 // a busy day that rules out most changes.
 fn Aim.is_barred(self, minutes: Shift, stop: Size) -> Bool {
+  proved require @is_valid() and stop < @schedule.routes[@index].size and minutes != 0
+  claim if result {
+    every way: Way {
+      if way.first() <= stop <= way.last() { @outcome(minutes, way) is none }
+    }
+  } by {
+    barred_is_harmful(self, minutes, stop)
+  }
+
   before = @schedule.routes[@index][stop]
   head = before.head + minutes
   @schedule.timetable.processions[@index].stops[stop].is_fixed
@@ -236,12 +355,20 @@ fn Aim.is_barred(self, minutes: Shift, stop: Size) -> Bool {
 }
 
 fn Aim.try_change(self, minutes: Shift, way: Way, edit best: Suggestion?) {
+  proved require @is_valid() and @signed(minutes) > 0
+  claim identical(best, old best) or (best is some(change) and @is_met_by(change))
+  claim is_no_worse(old best, best) and @beats(best, minutes, way)
+
   new = @suggestion(minutes, way) else return
   if not (best is some(kept) and @rank(kept) <= @rank(new)) { best = new }
 }
 
 // Returns none unless this change is possible, shortens a wait that it's for and lengthens none.
 fn Aim.suggestion(self, minutes: Shift, way: Way) -> Suggestion? {
+  proved require @is_valid() and @signed(minutes) > 0
+  claim result?.wait_left == @outcome(minutes, way)
+  claim if result is some(change) { change.minutes == minutes and @is_met_by(change) }
+
   changed = try way.apply(@schedule.timetable.processions[@index], minutes)
   if @purpose is :plan(agreed) and not is_near(agreed, changed) { return none }
 
@@ -251,6 +378,11 @@ fn Aim.suggestion(self, minutes: Shift, way: Way) -> Suggestion? {
   if lengthens_a_wait(@schedule, route) { return none }
 
   wait_left = @conflicts.sum(conflict => wait_with(route, conflict))
+  prove every conflict in @conflicts {
+    wait_with(route, conflict) == wait_if(@index, changed, conflict.waiter, conflict.holder)
+  }
+
+  prove wait_left == @waiting_if(changed)
   if wait_left >= waiting(@conflicts) { return none }
 
   before = @schedule.routes[@index]

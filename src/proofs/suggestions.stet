@@ -91,8 +91,91 @@ proof fn no_worse(
   prove schedule.crossings[ours.crossing].passages.has(other)
 }
 
+spec fn Way.last(self) -> Size {
+  match self {
+    :departure(through) => through
+    :stretch(_, last) => last
+  }
+}
+
+spec fn is_no_worse(before: Suggestion?, after: Suggestion?) -> Bool {
+  was = before else return true
+  after is some(now) and now.is_as_good_as(was.wait_left, was.minutes)
+}
+
+proof fn no_wait_is_negative(aim: Aim) {
+  claim every changed: Procession { aim.waiting_if(changed) >= 0 }
+}
+
+// If no wait grows, the total falls whenever any one wait does.
+pub proof fn sum_shows_every_gain(aim: Aim, changed: Procession) {
+  require aim.is_valid()
+  claim if is_harmless(aim.schedule, aim.index, changed) {
+    every conflict in aim.conflicts {
+      if wait_if(aim.index, changed, conflict.waiter, conflict.holder) < conflict.wait() {
+        aim.waiting_if(changed) < aim.conflicts.sum(each => each.wait())
+      }
+    }
+  }
+
+  if is_harmless(aim.schedule, aim.index, changed) {
+    prove every conflict in aim.conflicts {
+      wait_if(aim.index, changed, conflict.waiter, conflict.holder) <= conflict.wait()
+    }
+
+    one_gain_is_enough(aim.conflicts, aim.index, changed)
+  }
+}
+
+proof fn one_gain_is_enough(conflicts: [Conflict], index: Int, changed: Procession) {
+  require every conflict in conflicts {
+    wait_if(index, changed, conflict.waiter, conflict.holder) <= conflict.wait()
+  }
+
+  spec gain = conflicts.sum(each => each.wait())
+    - conflicts.sum(each => wait_if(index, changed, each.waiter, each.holder))
+  claim gain >= 0 and every conflict in conflicts {
+    gain >= conflict.wait() - wait_if(index, changed, conflict.waiter, conflict.holder)
+  }
+
+  if conflicts.size > 0 {
+    one_gain_is_enough(conflicts[..conflicts.size - 1], index, changed)
+  }
+}
+
+pub proof fn only_a_party_gains(aim: Aim, changed: Procession) {
+  require aim.is_valid()
+  claim aim.waiting_if(changed) == aim.conflicts.sum(conflict => conflict.wait())
+    or any conflict in aim.conflicts { conflict.involves(aim.index) }
+
+  prove every conflict in aim.conflicts {
+    conflict.involves(aim.index)
+      or wait_if(aim.index, changed, conflict.waiter, conflict.holder) == conflict.wait()
+  }
+}
+
+// A cross that arrives after another, and before its tail, waits for it whatever its own tail does.
+proof fn barred_is_harmful(aim: Aim, minutes: Int, stop: Size) {
+  require aim.is_valid(), stop < aim.schedule.routes[aim.index].size
+
+  spec before = aim.schedule.routes[aim.index][stop]
+  claim every other in aim.schedule.crossings[before.crossing].passages {
+    every changed: Procession {
+      if stop < changed.stops.size
+          and changed.stops[stop].head == before.head + minutes
+          and other.procession != aim.index
+          and other.head < before.head + minutes
+          and other.tail - (before.head + minutes) > before.wait_for(other) {
+        not is_harmless(aim.schedule, aim.index, changed)
+      }
+    }
+  }
+
+  prove is_on(aim.schedule.routes, before)
+}
+
 // `after` was worked out afresh, once the procession at `index` had been replaced by `changed`.
-spec fn is_applied(before: Schedule, after: Schedule, index: Int, changed: Procession) -> Bool {
+pub spec fn is_applied(before: Schedule, after: Schedule, index: Int, changed: Procession) -> Bool {
   processions = before.timetable.processions
   0 <= index < processions.size
     and is_safe_change(processions[index], changed)
@@ -148,14 +231,18 @@ proof fn wait_is_as_foreseen(
 proof fn was_there_before(
   before: Schedule,
   after: Schedule,
-  conflict: Conflict,
-  offer: Suggestion,
+  index: Int,
+  changed: Procession,
   now: Conflict,
 ) {
-  require is_applied(before, after, offer.index, offer.changed), offer.eases(before, conflict)
-  require before.conflicts.has(conflict), after.conflicts.has(now)
-  claim not now.has_stops_of(conflict) or now.wait() == offer.wait_left
+  require is_applied(before, after, index, changed), is_harmless(before, index, changed)
+  require after.conflicts.has(now)
   claim any was in before.conflicts { now.has_stops_of(was) and now.wait() <= was.wait() }
+  claim every was in before.conflicts {
+    if now.has_stops_of(was) {
+      now.wait() == wait_if(index, changed, was.waiter, was.holder)
+    }
+  }
 
   a = counterpart(before, now.waiter)
   b = counterpart(before, now.holder)
@@ -164,10 +251,21 @@ proof fn was_there_before(
     and is_on(before.routes, b)
     and b.has_stop_of(now.holder)
     and a != b
-  wait_is_as_foreseen(before, after, offer.index, offer.changed, a, b)
-  prove now.wait() == wait_if(offer.index, offer.changed, a, b)
+  wait_is_as_foreseen(before, after, index, changed, a, b)
+  prove now.wait() == wait_if(index, changed, a, b)
   prove 0 < now.wait() <= a.wait_for(b)
   prove is_listed(before.conflicts, a, b)
+}
+
+pub proof fn does_no_harm(before: Schedule, after: Schedule, index: Int, changed: Procession) {
+  require is_applied(before, after, index, changed), is_harmless(before, index, changed)
+  claim are_no_worse(before.conflicts, after.conflicts)
+
+  prove every now in after.conflicts {
+    any was in before.conflicts { now.has_stops_of(was) and now.wait() <= was.wait() }
+  } by {
+    was_there_before(before, after, index, changed, now)
+  }
 }
 
 pub proof fn keeps_its_promise(
@@ -180,11 +278,11 @@ pub proof fn keeps_its_promise(
   require offer.is_safe(before.timetable.processions), offer.eases(before, conflict)
   claim offer.is_carried_out(before, after, conflict)
 
+  does_no_harm(before, after, offer.index, offer.changed)
   prove every now in after.conflicts {
-    (not now.has_stops_of(conflict) or now.wait() == offer.wait_left)
-      and any was in before.conflicts { now.has_stops_of(was) and now.wait() <= was.wait() }
+    not now.has_stops_of(conflict) or now.wait() == offer.wait_left
   } by {
-    was_there_before(before, after, conflict, offer, now)
+    was_there_before(before, after, offer.index, offer.changed, now)
   }
 
   wait_is_as_foreseen(before, after, offer.index, offer.changed, conflict.waiter, conflict.holder)
