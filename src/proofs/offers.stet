@@ -27,7 +27,6 @@ proof fn both_ways_are_enough(
     }
   } by {
     if outcome(schedule, conflict, index, minutes, way) is some(wait) {
-      prove index == conflict.waiter.procession or index == conflict.holder.procession
       prove every search in searches {
         if search.aim.index == index and search.aim.signed(minutes) > 0 {
           search.best is some(offer)
@@ -36,7 +35,6 @@ proof fn both_ways_are_enough(
         }
       } by {
         prove search.aim.outcome(minutes, way) == wait
-        prove search.aim.beats(search.best, minutes, way)
       }
     }
   }

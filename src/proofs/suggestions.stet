@@ -122,24 +122,6 @@ pub proof fn sum_shows_every_gain(aim: Aim, changed: Procession) {
     prove every conflict in aim.conflicts {
       wait_if(aim.index, changed, conflict.waiter, conflict.holder) <= conflict.wait()
     }
-
-    one_gain_is_enough(aim.conflicts, aim.index, changed)
-  }
-}
-
-proof fn one_gain_is_enough(conflicts: [Conflict], index: Int, changed: Procession) {
-  require every conflict in conflicts {
-    wait_if(index, changed, conflict.waiter, conflict.holder) <= conflict.wait()
-  }
-
-  spec gain = conflicts.sum(each => each.wait())
-    - conflicts.sum(each => wait_if(index, changed, each.waiter, each.holder))
-  claim gain >= 0 and every conflict in conflicts {
-    gain >= conflict.wait() - wait_if(index, changed, conflict.waiter, conflict.holder)
-  }
-
-  if conflicts.size > 0 {
-    one_gain_is_enough(conflicts[..conflicts.size - 1], index, changed)
   }
 }
 
@@ -170,8 +152,6 @@ proof fn barred_is_harmful(aim: Aim, minutes: Int, stop: Size) {
       }
     }
   }
-
-  prove is_on(aim.schedule.routes, before)
 }
 
 // `after` was worked out afresh, once the procession at `index` had been replaced by `changed`.
