@@ -1,6 +1,6 @@
 # Processions at the Crossing
 
-A timetable for the long processions of Holy Week, in the terminal. You enter each brotherhood's route, its participants and the times of its leading cross. The program works out when the tail clears each landmark, marks where one brotherhood would keep another waiting, offers small departure changes and prints an itinerary for the marshals.
+A timetable for the long processions of Holy Week, in the terminal. You enter each brotherhood's route, its participants and the times of its leading cross. The program works out when the tail clears each landmark, marks where one brotherhood would keep another waiting, offers small changes to the times, one by one or as a plan for the day, and prints an itinerary for the marshals.
 
      Landmark              Metres Abreast m/min Cross    Tail    Crossing
      San Juan de la Palma               2       20:25    21:22
@@ -26,12 +26,22 @@ To try it, press `x` for an example of Palm Sunday (its routes and times are mad
 | | `↑` `↓` choose a landmark. `a` adds one after it, Enter edits it and `d` deletes it. |
 | | `f` fixes or frees its time. A landmark with "Catedral" or "Cathedral" in its name is fixed as you enter it, and in a file that doesn't say `"fixed": false`. |
 | | `+` and `-` move its time by a minute, along with the later ones up to the next fixed time. |
-| `2` Conflicts | Enter offers departure changes. `w` and `b` go to the waiting and the blocking route. |
+| `2` Conflicts | Enter offers changes for the selected one, and `s` proposes a plan for them all. `w` and `b` go to the waiting and the blocking route. |
 | `3` Crossings | A chart of who holds each shared crossing, and when. |
 | `4` Itineraries | `p` writes them all to itineraries.txt, or to the file that `--out` names. |
 | Any | `u` undoes, `r` redoes and `q` quits. |
 
 `p` refuses to write over a timetable that the program can open. Any other file that it can read is replaced without asking, even another day's timetable that has a mistake in it.
+
+## Offers and plans
+
+An offer moves a departure, or a stretch of one or more landmarks anywhere on either route, by up to 20 minutes. If the pace then can't be kept, other times move the same way by as little as is needed. The stretch may lie beyond the crossing, since hurrying the cross there clears the tail sooner. No offer moves a fixed time, or gives anyone a new or a longer wait.
+
+A plan is made of such changes, one after another, and moves no time more than 20 minutes from where it stood when you pressed `s`. It lists every time that would move. Enter applies it all, Esc leaves everything as it was, and one `u` takes it all back. Pressing `s` again starts afresh from the new times.
+
+A plan may not be the best possible, since no step of it lengthens a wait. It won't make one wait worse for a moment to do better in the end, or ask a brotherhood that's in no conflict to make room.
+
+On a very large day the search takes a while. The screen then says that it's working, and Esc gives up.
 
 ## Where routes meet
 
@@ -46,12 +56,13 @@ The cross keeps to its times. Everyone else follows as closely as they can, but 
 ## What's proved, and what's tested
 
 ### Proved
-The proofs are about calls that return. Only working out a procession's tails and shifting its departure are also proved never to panic or hang.
+The proofs are about calls that return. Only working out a procession's tails, shifting its departure and moving a stretch are also proved never to panic or hang.
 
 - **Tails.** The last participant leaves a landmark as soon as the cross has made room for everyone, they've had time to file through each narrow street ahead, and the last of them has walked from the landmark before at the stated pace. A tail is never before that exact moment, nor a whole minute after it, however many landmarks there are. That those limits describe a real crowd is only tested, against a simulation that walks every participant through the streets, at five row spacings. So is that dividing a street changes no tail.
 - **Conflicts.** Every stop has its own head and tail, and one landmark is one crossing. Two stops are a conflict exactly when they're at the same landmark and each cross arrives before the other's tail has cleared. Each conflict is listed once, with the right one waiting for the right number of minutes, and no stop is in conflict with itself. Looking up a stop's conflicts, as the screens and itineraries do, finds just those. Which spellings count as the same landmark is only tested.
-- **Offers are safe.** Applying one moves a departure by the minutes that it says, 20 at most. Nothing else changes but that route's times before its first fixed one, and no street needs more than the stated pace. Afterwards the conflict is gone, or is down to the shorter wait that was promised, and nobody has a new or a longer wait. An offer can't outlast the timetable that it was worked out for.
-- **Offers are found.** The changes that are tried are those in NOTES.md: each whole minute up to 20, earlier or later, kept up as far as each landmark before the first fixed time. One is ruled out as impossible only if the pace or the ends of the two days rule it out. If any would shorten the wait and lengthen no other, one that's as good is offered, for that brotherhood and in that direction, and the best comes first. Other ways to spread the minutes over a route aren't tried, so a change by hand may still help when nothing is offered.
+- **Offers are safe.** Applying one moves a departure or a stretch by the minutes that it says, 20 at most. A departure change moves only times before the first fixed one, and a stretch moves other times only the same way, and by as little as the pace needs. Nothing else changes, no fixed time moves, and no street needs more than the stated pace. Afterwards the conflict is gone, or is down to the shorter wait that was promised, and nobody has a new or a longer wait. An offer can't outlast the timetable that it was worked out for.
+- **Offers are found.** The changes that count are those in NOTES.md: each whole minute up to 20, earlier or later, for every stretch, and for a departure that's kept up as far as each landmark before the first fixed time. One is ruled out as impossible only if a fixed time, the pace or the ends of the two days rule it out. If any would shorten the wait and lengthen no other, one that leaves as short a wait by as few minutes is offered, for that brotherhood and in that direction, and the best comes first. How a tie is settled, and that there are four offers at most, is only tested. Other ways to spread the minutes over a route aren't tried, so a change by hand may still help when nothing is offered.
+- **Plans.** A plan changes only times. It moves no fixed one, exceeds no pace and gives nobody a new or a longer wait. However its changes add up, no time moves by more than 20 minutes, and a brotherhood that's in no conflict keeps all its times. It's finished only when no single change within that limit would shorten a wait and lengthen none. Applying it gives just the timetable that was planned, and it can't outlast the one that it was planned from. That the screen lists just those times is only tested.
 - **`+` and `-`** never move a fixed time, exceed the pace or change another route.
 - **Routes.** Every route, whether typed, loaded or suggested, has its times in order and needs no more than its stated pace. That's checked whenever a route is made, and the proof shows that the check is exact and can't be skipped.
 - **Midnight.** A clock time that's less than twelve hours from the time it's read against is put on the right side of midnight. Parsing and printing times, and choosing the time to read against, are only tested.
@@ -60,7 +71,9 @@ The proofs are about calls that return. Only working out a procession's tails an
 
 ### Only tested
 - The screens, forms and itineraries: that each key does its job, and that what's drawn and printed is what was worked out.
+- That a plan comes to an end, that each step is the smallest that gives its gain, and that a timetable always gets the same plan. Offers and plans are also compared with a slow version that makes every change by hand.
+- That a crowded day of 10 brotherhoods with 30 landmarks each gets its offers within a second and its plan within ten. They took about a fiftieth of a second and one second.
 - Adding and deleting landmarks, and fixing a cathedral time as it's entered or read from a file.
 - Reading and writing the file, and never overwriting someone else's. That includes a full disk, two copies at once, and a kill, a power cut or a failing disk in the middle of a save.
 - That printing never destroys a timetable, even on a failing disk or while another copy saves it.
-- A day of 70 brotherhoods with 60 landmarks each. A key then took about a twentieth of a second, though no test fails if it gets slower.
+- A day of 70 brotherhoods with 60 landmarks each. Offers then took under a fifth of a second, and other keys a twentieth, though no test fails if they get slower. A plan takes minutes, and the test gives it up with Esc.

@@ -1,4 +1,4 @@
-// Looks for small changes to a route's times that would ease a conflict.
+// Looks for small changes to a route's times that would ease conflicts, for offers and plans.
 import ./conflicts { Conflict, Passage, Span, are_no_worse, is_listed, waiting, waiting_time }
 import ./departure { Shift, max_minutes }
 import ./procession { Procession, is_safe_change }
