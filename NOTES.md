@@ -15,6 +15,7 @@ None.
 9. Every file that opened before still opens, and one that the program saved keeps the same times fixed.
 10. However its changes add up, a plan moves no time by more than 20 minutes.
 11. Applying a plan does exactly what it showed, and nothing changes until then.
+12. A brotherhood that's left out of a plan keeps every one of its times.
 
 ## Other rules
 - A timetable is one day and the next, with no change of the clocks. So Holy Thursday and the Madrugá share a file.
@@ -38,8 +39,11 @@ None.
 - The offers are listed by the wait that they leave, and then by their minutes. In a tie the waiting procession's come first, and an earlier change before a later one.
 - An offer names its stretch's first landmark, even if times before that move too. If it doesn't fit on its row, the brotherhood's name is cut short, and then the landmark's.
 - A plan is made of changes of both kinds, each the smallest that gives its gain: the fewest minutes, and then the fewest added up over all the times that move. So unlike an offer, it doesn't move a whole route where one landmark would do.
-- A plan goes round the brotherhoods in the order that they're listed. At each, it takes the change that cuts that brotherhood's conflicts by the most minutes, unless the other party to the first conflict that this eases has a better one. So the same timetable always gets the same plan.
-- A plan stops only when no single change would shorten a wait, lengthen none and leave every time within 20 minutes of where it stood when `s` was pressed. A brotherhood that's in no conflict keeps all its times.
+- A plan goes round the brotherhoods in the order that they're listed. At each, it takes the change that cuts that brotherhood's conflicts by the most minutes, unless the other party to the first conflict that this eases has a better one. So the same timetable, with the same ones left out, always gets the same plan.
+- A plan stops only when no single change to a brotherhood that isn't left out would shorten a wait, lengthen none and leave every time within 20 minutes of where it stood when `s` was pressed. A brotherhood that's in no conflict keeps all its times.
+- `x` works the plan out afresh from the timetable, without moving those who are left out. So the others may make up for them, and one that could only move because they made room no longer does.
+- A plan lists those who would move and those who are left out, in the timetable's order. If one that's put back has nothing to move, it leaves the list, and the next is chosen.
+- The search after `x` is like the one after `s`, so giving it up with Esc closes the plan.
 - For 10 brotherhoods of 30 landmarks, offers appear within a second and a plan within ten. While a search goes on, the screen says that it's working, Esc gives up, and other keys but Ctrl-C do nothing.
 - Undo goes back to when the program was started. A change that's made after undoing doesn't drop what was undone: `u` takes back the change, and `u` again brings back all that had been undone.
 - A save never overwrites a file that's invalid, or that someone else has changed. The screen says NOT SAVED, and `L` loads the other version. Work that's still unsaved at the end is printed on the terminal, with exit code 1.
