@@ -13,6 +13,8 @@ part proofs/plan
 pub type Plan {
   pub readonly before: Frozen<Schedule>,
   pub readonly after: Frozen<Schedule>,
+  // The processions that mustn't move, by their places in the timetable.
+  pub readonly left_out: Set<Size>,
   // The procession whose conflicts are being searched.
   turn: Size = 0,
   has_round_changed: Bool = false,
@@ -20,10 +22,15 @@ pub type Plan {
 }
   claim is_small_retiming(@before, @after)
   claim are_no_worse(@before.conflicts, @after.conflicts)
+  claim every index in @left_out {
+    @after.timetable.processions.get(index) == @before.timetable.processions.get(index)
+  }
   claim @turn < @after.routes.size or (@turn == @after.routes.size and not @has_round_changed)
-  claim @has_round_changed or every index in 0..@turn { is_settled(@before, @after, index) }
+  claim @has_round_changed
+    or every index in 0..@turn { @left_out.has(index) or is_settled(@before, @after, index) }
   claim @searches.is_empty() or cover(@searches, @turn)
   claim every search in @searches { is_for(search.aim, @before, @after, @turn) }
+  claim every search in @searches { not @left_out.has(search.aim.index) }
 
 // Only times differ. None of those is fixed, needs more than the pace, has moved by more than 20
 // minutes or belongs to a procession that was in no conflict.
@@ -64,11 +71,15 @@ spec fn is_settled(before: Schedule, after: Schedule, index: Size) -> Bool {
   }
 }
 
-pub fn Plan.new(schedule: Frozen<Schedule>) -> Plan { Plan { before: schedule, after: schedule } }
+pub fn Plan.new(schedule: Frozen<Schedule>, take left_out: Set<Size> = Set()) -> Plan {
+  Plan { before: schedule, after: schedule, left_out }
+}
 
 pub fn Plan.is_done(self) -> Bool {
   claim if result {
-    every index in 0..@after.routes.size { is_settled(@before, @after, index) }
+    every index in 0..@after.routes.size {
+      @left_out.has(index) or is_settled(@before, @after, index)
+    }
   }
 
   @turn == @after.routes.size
@@ -76,10 +87,15 @@ pub fn Plan.is_done(self) -> Bool {
 
 // Plans on, with about this much effort.
 pub fn Plan.advance(edit self, effort: Int) {
-  claim identical(@before, old @before)
+  claim identical(@before, old @before) and identical(@left_out, old @left_out)
 
   var left = effort
   while left > 0 and not @is_done() {
+    if @left_out.has(@turn) {
+      @end_turn()
+      continue
+    }
+
     if @searches.is_empty() { @search(@turn) }
     if suggestions.advance(edit @searches, edit left) { @choose(edit left) }
   }
@@ -87,7 +103,7 @@ pub fn Plan.advance(edit self, effort: Int) {
 
 // Starts to look for changes to this procession that ease the turn's conflicts.
 fn Plan.search(edit self, index: Size) {
-  proved require index < @after.routes.size
+  proved require index < @after.routes.size and not @left_out.has(index)
   proved require index == @turn or not @searches.is_empty()
 
   conflicts = @after.conflicts.filter(conflict => conflict.involves(@turn))
@@ -109,6 +125,7 @@ fn Plan.choose(edit self, edit effort: Int) {
   // Only a party to every wait that this shortens could gain as much by a smaller change.
   eased = aim.eased_by(best)[0]
   for party in [eased.holder.procession, eased.waiter.procession] {
+    if @left_out.has(party) { continue }
     if not @searches.any(search => search.aim.index == party) { return @search(party) }
   }
 
@@ -135,7 +152,7 @@ fn Plan.apply(edit self, change: Suggestion) {
 
 fn Plan.end_turn(edit self) {
   proved require @turn < @after.routes.size
-  proved require @has_round_changed or is_settled(@before, @after, @turn)
+  proved require @has_round_changed or @left_out.has(@turn) or is_settled(@before, @after, @turn)
 
   @searches.clear()
   @turn += 1
