@@ -33,6 +33,8 @@ pub type App {
   pub stop: Size = 0,
   pub conflict: Size = 0,
   pub offer: Size = 0,
+  // The procession that's chosen in the plan, by its place in the timetable.
+  pub readonly chosen: Size = 0,
   // At most one of these four dialogs is open, and the timetable stays as it is meanwhile.
   pub readonly offers: Offers? = none,
   pub readonly plan: Plan? = none,
@@ -221,6 +223,7 @@ pub fn App.ask_for_plan(edit self) {
   }
 
   @plan = Plan.new(@schedule)
+  @chosen = 0
   @work()
 }
 
@@ -235,10 +238,24 @@ pub fn App.work(edit self) {
 
   if edit @offers is some(offers) { offers.advance(effort_at_a_time) }
   if edit @plan is some(plan) { plan.advance(effort_at_a_time) }
-  if @plan is some(plan) and plan.is_done() and plan.after.timetable == plan.before.timetable {
+  if @plan is some(plan) and plan.is_done() { @present(plan.listed()) }
+}
+
+// Chooses a brotherhood that the finished plan lists, or closes the plan if there's none.
+fn App.present(edit self, listed: [Size]) {
+  if listed.is_empty() {
     @plan = none
-    @refuse("No change that was tried shortens any wait.")
+    return @refuse("No change that was tried shortens any wait.")
   }
+
+  @chosen = listed.first_where(index => index >= @chosen) else listed[0]
+}
+
+// Chooses another of the brotherhoods that the plan lists, going round at either end.
+pub fn App.choose(edit self, step: i8) {
+  listed = (@plan else panic("there's no plan")).listed()
+  at = listed.find(@chosen) else panic("the chosen brotherhood isn't listed")
+  @chosen = listed[(at + step).floor_mod(listed.size)]
 }
 
 // Drops the offers or the plan, whether or not they're ready.

@@ -6,6 +6,7 @@ import ./app { App }
 import ./clock
 import ./conflicts { Conflict, waiting }
 import ./departure
+import ./plan { Plan }
 import ./procession { Procession }
 import ./schedule { Schedule }
 import ./styles
@@ -177,23 +178,40 @@ fn new_times(schedule: Schedule, offer: Suggestion) -> Text {
   lines.join("\n")
 }
 
+// Returns the rows of a plan's list, and which of them has the chosen name.
+fn plan_rows(plan: Plan, chosen: Size) -> (List<(Text, Style)>, Size) {
+  var rows = List<(Text, Style)>(), chosen_row: Size = 0
+  for index in plan.listed() {
+    agreed = plan.before.timetable.processions[index]
+    name = agreed.brotherhood.name
+    if index == chosen { chosen_row = rows.size }
+    rows.push(if index == chosen { ("[{name}]", styles.current) } else { (name, styles.strong) })
+    for time in moved_times(agreed, plan.after.timetable.processions[index]) {
+      rows.push((time, styles.plain))
+    }
+  }
+
+  (rows, chosen_row)
+}
+
 fn plan_dialog(edit app: App) {
   plan = copy app.plan else return
   before = plan.before
   after = plan.after
-  var rows = List<(Text, Style)>()
-  for index, procession in before.timetable.processions {
-    times = moved_times(procession, after.timetable.processions[index])
-    if not times.is_empty() { rows.push((procession.brotherhood.name, styles.strong)) }
-    for time in times { rows.push((time, styles.plain)) }
-  }
-
+  (rows, _) = plan_rows(plan, app.chosen)
   ui.dialog("plan", "A plan for the day", width: :fixed(80), height: :percent(75), gap: 1, () => {
     counts = "Conflicts {before.conflicts.size} → {after.conflicts.size}"
     ui.text("{counts}, waiting {waiting(before.conflicts)} → {waiting(after.conflicts)} min")
     ui.scroll_list("times", rows.size, i => ui.text(rows[i].0, style: rows[i].1))
-    ui.label("Enter apply   ↑↓ scroll   Esc close", style: styles.muted)
+    ui.label("Enter apply   ←→ choose   ↑↓ scroll   Esc close", style: styles.muted)
+    if ui.is_pressed(:left) { choose(edit app, plan, -1) }
+    if ui.is_pressed(:right) { choose(edit app, plan, 1) }
     if ui.is_pressed(:enter) { app.apply_plan() }
     if ui.is_pressed(:escape) { app.dismiss() }
   })
+}
+
+fn choose(edit app: App, plan: Plan, step: i8) {
+  app.choose(step)
+  ui.scroll_to("times", plan_rows(plan, app.chosen).1)
 }

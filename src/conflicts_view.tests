@@ -2,7 +2,7 @@ import ./builders {
   Pair, Sketch, a_long_search, fixed, heads, in_pairs, on_the_way_home, pair, sketched, stop,
   timetable_of, waits, walking,
 }
-import ./driver { Driver, down, erase, escape, right }
+import ./driver { Driver, down, erase, escape, left, right, up }
 import ./file_format
 import ./procession { Procession }
 import ./schedule { Schedule }
@@ -337,7 +337,7 @@ fn dialog_rows(screen: Str) -> List<Text> {
     .filter_map(row => if row.is_blank() { none } else { copy row.trim() })
 }
 
-const plan_keys = "Enter apply ↑↓ scroll Esc close"
+const plan_keys = "Enter apply ←→ choose ↑↓ scroll Esc close"
 
 fn all_heads(driver: Driver) -> List<Text> { driver.app.processions().map(route => heads(route)) }
 
@@ -349,7 +349,7 @@ test "a plan moves each time 20 minutes at most, and s again starts afresh" {
   expect driver.press("2").contains("s\u{a0}plan")
   expect dialog_rows(driver.press("s")) == [
     "Conflicts 1 → 1, waiting 50 → 10 min",
-    "La Paz",
+    "[La Paz]",
     "23:40 → 23:20 Cuna",
     "La Cena",
     "23:50 → 00:10+1 Cuna",
@@ -381,7 +381,7 @@ test "a plan settles every conflict that it can, and lists only those who move" 
   )
   expect dialog_rows(driver.press("2s")) == [
     "Conflicts 2 → 0, waiting 15 → 0 min",
-    "La Cena",
+    "[La Cena]",
     "20:50 → 21:00 Arenal",
     "La Hiniesta",
     "22:25 → 22:30 Cuna",
@@ -442,7 +442,11 @@ test "applying a plan does exactly what it showed" (a: Sketch, b: Sketch, c: Ske
   ]
   for index, route in before.timetable.processions {
     changed = after.timetable.processions[index]
-    if changed != route { done.push(route.brotherhood.name) }
+    name = route.brotherhood.name
+    if changed != route {
+      done.push(if done.size == 1 { "[{name}]" } else { name })
+    }
+
     for i, stop in route.stops {
       if changed.stops[i] == stop { continue }
       done.push("{clock.label(stop.head)} → {clock.label(changed.stops[i].head)} {stop.landmark}")
@@ -452,4 +456,46 @@ test "applying a plan does exactly what it showed" (a: Sketch, b: Sketch, c: Ske
   expect shown == done + [plan_keys]
   _ = driver.press("u")
   expect driver.app.schedule.timetable == before.timetable
+}
+
+// The row of the plan that has a name in brackets, if it's in sight.
+fn chosen_on(screen: Str) -> Text? { dialog_rows(screen).first_where(row => row.starts_with("[")) }
+
+// At each landmark, one brotherhood waits 5 minutes for another whose time is fixed.
+fn waiting_pairs(count: Size) -> List<Procession> {
+  var processions = List<Procession>()
+  for i in 1..=count {
+    processions.push(in_pairs(procession.Name("El Amor {i}"), "Corner{i} 22:00*", 1200))
+    processions.push(in_pairs(procession.Name("La Hiniesta {i}"), "Corner{i} 22:25", 1200))
+  }
+
+  processions
+}
+
+test "← and → go round the brotherhoods that a plan lists, and keep the chosen one in sight" {
+  var driver = Driver.new(timetable_of(waiting_pairs(12)))
+  expect chosen_on(driver.press("2s")) == "[La Hiniesta 1]"
+  for i in reverse 1..=12 { expect chosen_on(driver.press(left)) == "[La Hiniesta {i}]" }
+  for i in 1..=13 {
+    expect chosen_on(driver.press(right)) == "[La Hiniesta {i % 12 + 1}]"
+  }
+
+  expect chosen_on(driver.press(escape + "s")) == "[La Hiniesta 1]"
+}
+
+test "↑ and ↓ scroll a plan without choosing, even past the chosen name" {
+  var driver = Driver.new(timetable_of(waiting_pairs(12)))
+  expect dialog_rows(driver.press("2s" + down + down))[1] == "La Hiniesta 2"
+  expect chosen_on(driver.press("")) is none
+  expect chosen_on(driver.press(up + up)) == "[La Hiniesta 1]"
+}
+
+test "← or → scrolls back to the only brotherhood that a plan lists" {
+  route = List.filled_by(20, i => "Corner{i} {clock.label(1200 + 10 * i)}").join(",")
+  var driver = Driver.new(timetable_of([
+    in_pairs("La Paz", "Corner0 19:35*", 1200),
+    in_pairs("La Cena", route),
+  ]))
+  expect chosen_on(driver.press("2s" + down)) is none
+  expect chosen_on(driver.press(each(left, right))) == "[La Cena]"
 }

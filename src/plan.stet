@@ -85,6 +85,16 @@ pub fn Plan.is_done(self) -> Bool {
   @turn == @after.routes.size
 }
 
+// The processions that would move or are left out, in the timetable's order.
+pub fn Plan.listed(self) -> List<Size> {
+  var listed = List<Size>()
+  for index, agreed in @before.timetable.processions {
+    if @left_out.has(index) or @after.timetable.processions[index] != agreed { listed.push(index) }
+  }
+
+  listed
+}
+
 // Plans on, with about this much effort.
 pub fn Plan.advance(edit self, effort: Int) {
   claim identical(@before, old @before) and identical(@left_out, old @left_out)
