@@ -241,7 +241,8 @@ pub fn App.work(edit self) {
   if @plan is some(plan) and plan.is_done() { @present(plan.listed()) }
 }
 
-// Chooses a brotherhood that the finished plan lists, or closes the plan if there's none.
+// Chooses a brotherhood that the finished plan lists, or closes the plan if there's none. The
+// choice moves on only if the one that was chosen isn't listed.
 fn App.present(edit self, listed: [Size]) {
   if listed.is_empty() {
     @plan = none
@@ -258,6 +259,15 @@ pub fn App.choose(edit self, step: i8) {
   @chosen = listed[(at + step).floor_mod(listed.size)]
 }
 
+// Leaves the chosen brotherhood out of the plan, or puts it back. The plan starts again from the
+// timetable, so it doesn't depend on who was left out first.
+pub fn App.toggle_left_out(edit self) {
+  var left_out = (@plan else panic("there's no plan")).left_out
+  if left_out.has(@chosen) { _ = left_out.swap_remove(@chosen) } else { left_out.add(@chosen) }
+  @plan = Plan.new(@schedule, left_out)
+  @work()
+}
+
 // Drops the offers or the plan, whether or not they're ready.
 pub fn App.dismiss(edit self) {
   claim @schedule.timetable == old @schedule.timetable
@@ -270,6 +280,11 @@ pub fn App.apply_plan(edit self) {
   claim old @plan is some(plan) and @schedule.timetable == plan.after.timetable
 
   plan = @plan.take() else panic("there's no plan")
+  if plan.after.timetable == @schedule.timetable {
+    @notice = :done("Nothing was changed.")
+    return
+  }
+
   @change(plan.after.timetable)
   @notice = :done("The plan is applied. Press u to undo.")
 }

@@ -53,6 +53,16 @@ pub fn on_the_way_home(terceros: Str = "21:10") -> List<Procession> {
   ]
 }
 
+// La Hiniesta waits 5 minutes at Cuna and La Cena 10 at Arenal, and only they can move.
+pub fn two_waits() -> Timetable {
+  timetable_of([
+    in_pairs("El Amor", "Cuna 22:00*", 1200),
+    in_pairs("La Hiniesta", "Cuna 22:25", 1200),
+    in_pairs("La Paz", "Arenal 23:35*", 1200),
+    in_pairs("La Cena", "Arenal 23:55", 1200),
+  ])
+}
+
 // La Cena waits 10 minutes for La Paz at the end of a route that takes a while to search.
 pub fn a_long_search() -> Timetable {
   route = List.filled_by(70, i => "Corner{i} {clock.label(600 + 15 * i)}").join(",")

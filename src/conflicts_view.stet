@@ -43,6 +43,8 @@ pub const keys: List<Text> = [
   "b blocking route",
 ]
 
+const plan_key_line = "Enter apply   ←→ choose   x leave out or put back   ↑↓ scroll   Esc close"
+
 pub fn show(edit app: App) {
   if ui.is_pressed(:char('s')) { app.ask_for_plan() }
 
@@ -75,9 +77,12 @@ pub fn show(edit app: App) {
   if ui.is_pressed(:enter) { app.ask_for_offers() }
   if ui.is_pressed(:char('w')) { app.go_to(conflict.waiter) }
   if ui.is_pressed(:char('b')) { app.go_to(conflict.holder) }
+
+  // A list forgets its place while a search hides it, so each new plan scrolls to the chosen name.
+  is_new_plan = ui.has_changed("plan", "{app.is_working()} {app.plan?.left_out.size else 0}")
   if app.is_working() { return working_dialog(edit app) }
   offers_dialog(edit app)
-  plan_dialog(edit app)
+  plan_dialog(edit app, is_new_plan)
 }
 
 fn working_dialog(edit app: App) {
@@ -184,8 +189,14 @@ fn plan_rows(plan: Plan, chosen: Size) -> (List<(Text, Style)>, Size) {
   for index in plan.listed() {
     agreed = plan.before.timetable.processions[index]
     name = agreed.brotherhood.name
-    if index == chosen { chosen_row = rows.size }
-    rows.push(if index == chosen { ("[{name}]", styles.current) } else { (name, styles.strong) })
+    mark = if plan.left_out.has(index) { " left out" } else { "" }
+    if index == chosen {
+      chosen_row = rows.size
+      rows.push(("[{name}]{mark}", styles.current))
+    } else {
+      rows.push(("{name}{mark}", styles.strong))
+    }
+
     for time in moved_times(agreed, plan.after.timetable.processions[index]) {
       rows.push((time, styles.plain))
     }
@@ -194,16 +205,18 @@ fn plan_rows(plan: Plan, chosen: Size) -> (List<(Text, Style)>, Size) {
   (rows, chosen_row)
 }
 
-fn plan_dialog(edit app: App) {
+fn plan_dialog(edit app: App, is_new: Bool) {
   plan = copy app.plan else return
   before = plan.before
   after = plan.after
-  (rows, _) = plan_rows(plan, app.chosen)
+  (rows, chosen_row) = plan_rows(plan, app.chosen)
   ui.dialog("plan", "A plan for the day", width: :fixed(80), height: :percent(75), gap: 1, () => {
     counts = "Conflicts {before.conflicts.size} → {after.conflicts.size}"
     ui.text("{counts}, waiting {waiting(before.conflicts)} → {waiting(after.conflicts)} min")
     ui.scroll_list("times", rows.size, i => ui.text(rows[i].0, style: rows[i].1))
-    ui.label("Enter apply   ←→ choose   ↑↓ scroll   Esc close", style: styles.muted)
+    if is_new { ui.scroll_to("times", chosen_row) }
+    ui.label(plan_key_line, style: styles.muted)
+    if ui.is_pressed(:char('x')) { app.toggle_left_out() }
     if ui.is_pressed(:left) { choose(edit app, plan, -1) }
     if ui.is_pressed(:right) { choose(edit app, plan, 1) }
     if ui.is_pressed(:enter) { app.apply_plan() }

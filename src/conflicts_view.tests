@@ -1,6 +1,6 @@
 import ./builders {
   Pair, Sketch, a_long_search, fixed, heads, in_pairs, on_the_way_home, pair, sketched, stop,
-  timetable_of, waits, walking,
+  timetable_of, two_waits, waits, walking,
 }
 import ./driver { Driver, down, erase, escape, left, right, up }
 import ./file_format
@@ -337,7 +337,7 @@ fn dialog_rows(screen: Str) -> List<Text> {
     .filter_map(row => if row.is_blank() { none } else { copy row.trim() })
 }
 
-const plan_keys = "Enter apply ←→ choose ↑↓ scroll Esc close"
+const plan_keys = "Enter apply ←→ choose x leave out or put back ↑↓ scroll Esc close"
 
 fn all_heads(driver: Driver) -> List<Text> { driver.app.processions().map(route => heads(route)) }
 
@@ -498,4 +498,129 @@ test "← or → scrolls back to the only brotherhood that a plan lists" {
   ]))
   expect chosen_on(driver.press("2s" + down)) is none
   expect chosen_on(driver.press(each(left, right))) == "[La Cena]"
+}
+
+test "x leaves the chosen brotherhood out, and Enter applies the rest as one change" {
+  var driver = Driver.new(two_waits())
+  expect dialog_rows(driver.press("2s")).first_items(2).join("|")
+    == "Conflicts 2 → 0, waiting 15 → 0 min|[La Hiniesta]"
+  expect dialog_rows(driver.press("x")) == [
+    "Conflicts 2 → 1, waiting 15 → 5 min",
+    "[La Hiniesta] left out",
+    "La Cena",
+    "23:55 → 00:05+1 Arenal",
+    plan_keys,
+  ]
+  expect driver.app.schedule.timetable == two_waits()
+  expect driver.press("\r").contains("The plan is applied.")
+  expect all_heads(driver) == ["22:00", "22:25", "23:35", "00:05+1"]
+  _ = driver.press("u")
+  expect driver.app.schedule.timetable == two_waits()
+}
+
+test "x again puts a brotherhood back" {
+  var driver = Driver.new(two_waits())
+  expect dialog_rows(driver.press("2s" + right + "x")) == [
+    "Conflicts 2 → 1, waiting 15 → 10 min",
+    "La Hiniesta",
+    "22:25 → 22:30 Cuna",
+    "[La Cena] left out",
+    plan_keys,
+  ]
+  expect dialog_rows(driver.press("x")) == [
+    "Conflicts 2 → 0, waiting 15 → 0 min",
+    "La Hiniesta",
+    "22:25 → 22:30 Cuna",
+    "[La Cena]",
+    "23:55 → 00:05+1 Arenal",
+    plan_keys,
+  ]
+  expect chosen_on(driver.press(right)) == "[La Hiniesta]"
+}
+
+test "with everyone left out the plan stays open, and Enter changes nothing" {
+  var driver = Driver.new(two_waits())
+  expect dialog_rows(driver.press("2sx" + right + "x")) == [
+    "Conflicts 2 → 2, waiting 15 → 15 min",
+    "La Hiniesta left out",
+    "[La Cena] left out",
+    plan_keys,
+  ]
+  screen = driver.press("\r")
+  expect screen.contains("Nothing was changed.") and dialog_rows(screen) == []
+  expect driver.app.schedule.timetable == two_waits()
+  expect driver.press("u").contains("There's nothing to undo.")
+}
+
+test "a plan that changes nothing leaves what was undone to be redone" {
+  var driver = Driver.new(two_waits())
+  expect driver.press("2s\rusx" + right + "x\r").contains("Nothing was changed.")
+  expect driver.press("r").contains("No conflicts")
+}
+
+test "being left out ends with the plan, and has no effect on offers" {
+  var driver = Driver.new(two_waits())
+  _ = driver.press("2sx" + escape)
+  expect driver.app.schedule.timetable == two_waits()
+  expect driver.press("s").contains("Conflicts 2 → 0, waiting 15 → 0 min")
+  expect offers_on(driver.press("x\r\r")).has("La Hiniesta leaves 5 min later: no wait")
+  expect driver.press(escape + "s").contains("Conflicts 1 → 0, waiting 5 → 0 min")
+}
+
+test "the others still move by no more than 20 minutes" {
+  var driver = Driver.new(timetable_of([
+    in_pairs("La Paz", "Cuna 23:40", 2400),
+    in_pairs("La Cena", "Cuna 23:50", 2400),
+  ]))
+  expect driver.press("2sx").contains("Conflicts 1 → 1, waiting 50 → 30 min")
+  _ = driver.press("\r")
+  expect all_heads(driver) == ["23:40", "00:10+1"]
+}
+
+test "the brotherhood that's left out stays in sight" {
+  var driver = Driver.new(timetable_of(waiting_pairs(12)))
+  expect driver.press("2s").contains("Conflicts 12 → 0, waiting 60 → 0 min")
+  expect chosen_on(driver.press(left)) == "[La Hiniesta 12]"
+  screen = driver.press(up.repeat(each(0, 8)) + "x")
+  expect screen.contains("Conflicts 12 → 1, waiting 60 → 5 min")
+  expect chosen_on(screen) == "[La Hiniesta 12] left out"
+  expect dialog_rows(screen).last() == plan_keys
+}
+
+test "a long search after x takes no key for an answer, and ends with the chosen one in sight" {
+  day = timetable_of(waiting_pairs(12) + a_long_search().processions)
+  var driver = Driver.new(day)
+  _ = driver.press("2s")
+  _ = driver.wait()
+  expect chosen_on(driver.press(left + left)) == "[La Hiniesta 12]"
+  expect driver.press("x").contains("Working")
+  expect driver.press("\rx" + right).contains("Esc give up")
+  expect chosen_on(driver.wait()) == "[La Hiniesta 12] left out"
+
+  expect driver.press("x").contains("Working")
+  expect dialog_rows(driver.press(escape)) == []
+  expect driver.app.schedule.timetable == day
+}
+
+test "one that makes up for another is listed only while it moves or is left out" {
+  var driver = Driver.new(timetable_of([
+    in_pairs("La Paz", "Cuna 20:20*, Salvador 21:00 600"),
+    in_pairs("La Cena", "Cuna 20:35"),
+  ]))
+  at_first = driver.press("2s")
+  expect dialog_rows(driver.press("x")) == [
+    "Conflicts 1 → 0, waiting 5 → 0 min",
+    "La Paz",
+    "21:00 → 20:50 Salvador",
+    "[La Cena] left out",
+    plan_keys,
+  ]
+  expect dialog_rows(driver.press(left + "x" + right + "x")) == [
+    "Conflicts 1 → 0, waiting 5 → 0 min",
+    "La Paz left out",
+    "[La Cena]",
+    "20:35 → 20:40 Cuna",
+    plan_keys,
+  ]
+  expect driver.press(left + "x") == at_first
 }
