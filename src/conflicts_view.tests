@@ -624,3 +624,84 @@ test "one that makes up for another is listed only while it moves or is left out
   ]
   expect driver.press(left + "x") == at_first
 }
+
+table PlanKey | keys: Str {
+  previous    | "\x1b[D"
+  next        | "\x1b[C"
+  cross_out   | "x"
+  cross_next  | "\x1b[Cx"
+}
+
+type PlanKeys = List<PlanKey> where it.size <= 8
+
+// The rows of a plan, whichever name is chosen.
+fn without_brackets(screen: Str) -> List<Text> {
+  dialog_rows(screen).map(row => row.replace("[", "").replace("]", ""))
+}
+
+test "whoever is left out keeps their times, and Enter does exactly what's shown" (
+  a: Sketch,
+  b: Sketch,
+  c: Sketch,
+  typed: PlanKeys,
+) {
+  var driver = Driver.new(sketched([a, b, c]), (80, 50))
+  before = driver.app.schedule
+  _ = driver.press("2s")
+  if dialog_rows(driver.wait()).is_empty() { return }
+
+  var crossed_out = Set<Text>()
+  for key in typed {
+    row = chosen_on(driver.press(key.keys.trim_suffix("x"))) else panic("nobody is chosen")
+    if not key.keys.ends_with("x") { continue }
+
+    name = row.cut(']').0.trim_prefix("[")
+    if crossed_out.has(name) { _ = crossed_out.swap_remove(name) } else { crossed_out.add(name) }
+    _ = driver.press("x")
+    now = chosen_on(driver.wait())
+    if crossed_out.has(name) { expect now == "[{name}] left out" }
+  }
+
+  shown = without_brackets(driver.press(""))
+  expect driver.app.schedule.timetable == before.timetable and driver.app.undo_stack.is_empty()
+
+  _ = driver.press("\r")
+  after = driver.app.schedule
+  (was, now) = (waits(before).values(), waits(after).values())
+  var done: List<Text> = [
+    "Conflicts {was.size} → {now.size}, waiting {was.sum()} → {now.sum()} min",
+  ]
+  for index, route in before.timetable.processions {
+    changed = after.timetable.processions[index]
+    if crossed_out.has(route.brotherhood.name) {
+      expect changed == route
+      done.push("{route.brotherhood.name} left out")
+    }
+
+    if changed != route { done.push(route.brotherhood.name) }
+    for i, stop in route.stops {
+      if changed.stops[i] == stop { continue }
+      done.push("{clock.label(stop.head)} → {clock.label(changed.stops[i].head)} {stop.landmark}")
+    }
+  }
+
+  expect shown == done + [plan_keys]
+  _ = driver.press("u")
+  expect driver.app.schedule.timetable == before.timetable
+}
+
+test "the same ones left out give the same plan, however they came to be" {
+  var driver = Driver.new(timetable_of(waiting_pairs(3)))
+  expected = without_brackets(driver.press("2sx" + left + "x"))
+  keys = each("{left}x{right}x", "x{right}x{right}x{left}x", "xxx{left}xxx")
+  expect without_brackets(driver.press("{escape}s{keys}")) == expected
+}
+
+test "a name that's wider than the plan doesn't hide that it's left out" {
+  var processions = waiting_pairs(12)
+  long = procession.Name("La Hiniesta" + "a".repeat(each(55..=70)))
+  processions[23] = in_pairs(long, "Corner12 22:25", 1200)
+  var driver = Driver.new(timetable_of(processions))
+  rows = dialog_rows(driver.press("2s" + left + "x"))
+  expect rows.join(" ").contains("a] left out {plan_keys}")
+}

@@ -5,7 +5,7 @@ import server/scenarios {
   CommandResult, HostProcess, becomes_true, main_host, read_file, read_file_bytes, write_file,
   run_command, start_command,
 }
-import ./builders { Sketch, a_long_search, heads, in_pairs, sketched, timetable_of }
+import ./builders { Sketch, a_long_search, heads, in_pairs, sketched, timetable_of, two_waits }
 
 const example_json: [u8] = embed "../examples/palm-sunday.json"
 
@@ -212,6 +212,25 @@ test "a plan reaches the file only once it's agreed, and all at once" with scena
       app.type_text(keys)
       expect becomes_true(1s, () => saved_heads("cuna.json") == times)
     }
+  })
+}
+
+test "being left out of a plan never reaches the file" with scenarios {
+  day = file_format.encode(two_waits())
+  with_example(() => {
+    write_file("two.json", day)
+    app = open("two.json")
+    for (keys, closing, shown) in [
+      ("2sx", "\x1b", "Conflicts 2 → 1"),
+      ("sx\x1b[Cx", "\r", "Conflicts 2 → 2"),
+    ] {
+      press(app, keys, shown)
+      press(app, closing, "Kept waiting")
+      expect not becomes_true(1s, () => read_file("two.json") != day)
+    }
+
+    press(app, "sx\r", "The plan is applied.")
+    expect becomes_true(1s, () => read_file("two.json") == day.replace("23:55", "00:05+1"))
   })
 }
 

@@ -1,6 +1,6 @@
 #!/usr/bin/env python3
 """Runs the built program on far more than a real day: by default, a whole week's brotherhoods at once.
-Then times the offers and the plan for a crowded day of 10 brotherhoods with 30 landmarks each.
+Then times the offers, the plan and leaving one out, on a crowded day of 10 brotherhoods with 30 landmarks each.
 
 Usage: large.py [BROTHERHOODS LANDMARKS]
 """
@@ -101,4 +101,5 @@ with on_screen("crowded.json") as press:
     press(b"2", b"Kept")
     assert press(b"\r", b"Changes") < 1
     assert press(b"\x1bs", b"A plan for") < 10
+    assert press(b"x", b"left out") < 10
     press(b"\r", b"applied")
