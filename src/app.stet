@@ -216,6 +216,7 @@ pub fn App.ask_for_offers(edit self) {
 
 pub fn App.ask_for_plan(edit self) {
   claim @schedule.timetable == old @schedule.timetable
+  claim if old @plan is none and @plan is some(plan) { plan.left_out.is_empty() }
 
   if @schedule.conflicts.is_empty() {
     @notice = :done("There's nothing to settle.")
@@ -235,6 +236,7 @@ pub fn App.is_working(self) -> Bool {
 // Searches for a moment more.
 pub fn App.work(edit self) {
   claim @schedule.timetable == old @schedule.timetable
+  claim if @plan is some(now) { old @plan is some(was) and now.left_out == was.left_out }
 
   if edit @offers is some(offers) { offers.advance(effort_at_a_time) }
   if edit @plan is some(plan) { plan.advance(effort_at_a_time) }
@@ -254,6 +256,8 @@ fn App.present(edit self, listed: [Size]) {
 
 // Chooses another of the brotherhoods that the plan lists, going round at either end.
 pub fn App.choose(edit self, step: i8) {
+  claim identical(self, App { ..old self, chosen: @chosen })
+
   listed = (@plan else panic("there's no plan")).listed()
   at = listed.find(@chosen) else panic("the chosen brotherhood isn't listed")
   @chosen = listed[(at + step).floor_mod(listed.size)]
@@ -262,6 +266,13 @@ pub fn App.choose(edit self, step: i8) {
 // Leaves the chosen brotherhood out of the plan, or puts it back. The plan starts again from the
 // timetable, so it doesn't depend on who was left out first.
 pub fn App.toggle_left_out(edit self) {
+  claim @schedule.timetable == old @schedule.timetable
+  claim if old @plan is some(was) and @plan is some(now) {
+    every index: Size {
+      now.left_out.has(index) == (was.left_out.has(index) != (index == old @chosen))
+    }
+  }
+
   var left_out = (@plan else panic("there's no plan")).left_out
   if left_out.has(@chosen) { _ = left_out.swap_remove(@chosen) } else { left_out.add(@chosen) }
   @plan = Plan.new(@schedule, left_out)
@@ -278,6 +289,11 @@ pub fn App.dismiss(edit self) {
 // It's one change, so one undo takes it all back.
 pub fn App.apply_plan(edit self) {
   claim old @plan is some(plan) and @schedule.timetable == plan.after.timetable
+
+  // A brotherhood that said no isn't moved.
+  claim if old @plan is some(plan) {
+    every index in plan.left_out { @processions().get(index) == (old @processions()).get(index) }
+  }
 
   plan = @plan.take() else panic("there's no plan")
   if plan.after.timetable == @schedule.timetable {
