@@ -215,7 +215,7 @@ fn plan_dialog(edit app: App, is_new: Bool) {
     ui.text("{counts}, waiting {waiting(before.conflicts)} → {waiting(after.conflicts)} min")
     ui.scroll_list("times", rows.size, i => ui.text(rows[i].0, style: rows[i].1))
     if is_new { ui.scroll_to("times", chosen_row) }
-    ui.label(plan_key_line, style: styles.muted)
+    ui.text(plan_key_line, style: styles.muted)
     if ui.is_pressed(:char('x')) { app.toggle_left_out() }
     if ui.is_pressed(:left) { choose(edit app, plan, -1) }
     if ui.is_pressed(:right) { choose(edit app, plan, 1) }

@@ -705,3 +705,8 @@ test "a name that's wider than the plan doesn't hide that it's left out" {
   rows = dialog_rows(driver.press("2s" + left + "x"))
   expect rows.join(" ").contains("a] left out {plan_keys}")
 }
+
+test "a plan's keys wrap on a narrow screen, so that none is cut off" {
+  var driver = Driver.new(two_waits(), (each(50, 60, 72), 24))
+  expect dialog_rows(driver.press("2s")).join(" ").ends_with(plan_keys)
+}
