@@ -27,6 +27,7 @@ To try it, press `x` for an example of Palm Sunday (its routes and times are mad
 | | `f` fixes or frees its time. A landmark with "Catedral" or "Cathedral" in its name is fixed as you enter it, and in a file that doesn't say `"fixed": false`. |
 | | `+` and `-` move its time by a minute, along with the later ones up to the next fixed time. |
 | `2` Conflicts | Enter offers changes for the selected one, and `s` proposes a plan for them all. `w` and `b` go to the waiting and the blocking route. |
+| | In a plan, `←` `→` choose a brotherhood, and `x` leaves it out or puts it back. `↑` `↓` scroll, Enter applies the plan and Esc closes it. |
 | `3` Crossings | A chart of who holds each shared crossing, and when. |
 | `4` Itineraries | `p` writes them all to itineraries.txt, or to the file that `--out` names. |
 | Any | `u` undoes, `r` redoes and `q` quits. |
@@ -39,9 +40,11 @@ An offer moves a departure, or a stretch of one or more landmarks anywhere on ei
 
 A plan is made of such changes, one after another, and moves no time more than 20 minutes from where it stood when you pressed `s`. It lists every time that would move. Enter applies it all, Esc leaves everything as it was, and one `u` takes it all back. Pressing `s` again starts afresh from the new times.
 
+If a brotherhood says no, choose it with `←` and `→` and press `x`. It stays in the list, marked "left out", and keeps all its times. The plan is worked out again without moving it, so read the list again: others may make up for it, or lose the room that it would have made. You can leave out any number, and `x` again puts one back. If nothing would move, Enter says "Nothing was changed." Being left out lasts only until the plan closes: it isn't saved, fixes no time and has no effect on offers.
+
 A plan may not be the best possible, since no step of it lengthens a wait. It won't make one wait worse for a moment to do better in the end, or ask a brotherhood that's in no conflict to make room.
 
-On a very large day the search takes a while. The screen then says that it's working, and Esc gives up.
+On a very large day the search takes a while, and as long again after each `x`. The screen then says that it's working, and Esc gives up and closes the plan.
 
 ## Where routes meet
 
@@ -62,7 +65,7 @@ The proofs are about calls that return. Only working out a procession's tails, s
 - **Conflicts.** Every stop has its own head and tail, and one landmark is one crossing. Two stops are a conflict exactly when they're at the same landmark and each cross arrives before the other's tail has cleared. Each conflict is listed once, with the right one waiting for the right number of minutes, and no stop is in conflict with itself. Looking up a stop's conflicts, as the screens and itineraries do, finds just those. Which spellings count as the same landmark is only tested.
 - **Offers are safe.** Applying one moves a departure or a stretch by the minutes that it says, 20 at most. A departure change moves only times before the first fixed one, and a stretch moves other times only the same way, and by as little as the pace needs. Nothing else changes, no fixed time moves, and no street needs more than the stated pace. Afterwards the conflict is gone, or is down to the shorter wait that was promised, and nobody has a new or a longer wait. An offer can't outlast the timetable that it was worked out for.
 - **Offers are found.** The changes that count are those in NOTES.md: each whole minute up to 20, earlier or later, for every stretch, and for a departure that's kept up as far as each landmark before the first fixed time. One is ruled out as impossible only if a fixed time, the pace or the ends of the two days rule it out. If any would shorten the wait and lengthen no other, one that leaves as short a wait by as few minutes is offered, for that brotherhood and in that direction, and the best comes first. How a tie is settled, and that there are four offers at most, is only tested. Other ways to spread the minutes over a route aren't tried, so a change by hand may still help when nothing is offered.
-- **Plans.** A plan changes only times. It moves no fixed one, exceeds no pace and gives nobody a new or a longer wait. However its changes add up, no time moves by more than 20 minutes, and a brotherhood that's in no conflict keeps all its times. It's finished only when no single change within that limit would shorten a wait and lengthen none. Applying it gives just the timetable that was planned, and it can't outlast the one that it was planned from. That the screen lists just those times is only tested.
+- **Plans.** A plan changes only times. It moves no fixed one, exceeds no pace and gives nobody a new or a longer wait. However its changes add up, no time moves by more than 20 minutes, and a brotherhood that's in no conflict, or is left out, keeps all its times. It's finished only when no single change within that limit, to one that isn't left out, would shorten a wait and lengthen none. Applying it gives just the timetable that was planned, and it can't outlast the one that it was planned from. Leaving one out or putting it back changes neither the timetable nor who else is left out. That the screen lists just those times, and marks just those who are left out, is only tested.
 - **`+` and `-`** never move a fixed time, exceed the pace or change another route.
 - **Routes.** Every route, whether typed, loaded or suggested, has its times in order and needs no more than its stated pace. That's checked whenever a route is made, and the proof shows that the check is exact and can't be skipped.
 - **Midnight.** A clock time that's less than twelve hours from the time it's read against is put on the right side of midnight. Parsing and printing times, and choosing the time to read against, are only tested.
@@ -71,8 +74,8 @@ The proofs are about calls that return. Only working out a procession's tails, s
 
 ### Only tested
 - The screens, forms and itineraries: that each key does its job, and that what's drawn and printed is what was worked out.
-- That a plan comes to an end, that each step is the smallest that gives its gain, and that a timetable always gets the same plan. Offers and plans are also compared with a slow version that makes every change by hand.
-- That a crowded day of 10 brotherhoods with 30 landmarks each gets its offers within a second and its plan within ten. They took about a fiftieth of a second and one second.
+- That a plan comes to an end, that each step is the smallest that gives its gain, and that a timetable with the same ones left out always gets the same plan. Offers and plans are also compared with a slow version that makes every change by hand.
+- That a crowded day of 10 brotherhoods with 30 landmarks each gets its offers within a second and its plan within ten, also after `x`. They took about a fiftieth of a second and one second.
 - Adding and deleting landmarks, and fixing a cathedral time as it's entered or read from a file.
 - Reading and writing the file, and never overwriting someone else's. That includes a full disk, two copies at once, and a kill, a power cut or a failing disk in the middle of a save.
 - That printing never destroys a timetable, even on a failing disk or while another copy saves it.
