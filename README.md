@@ -59,23 +59,31 @@ The cross keeps to its times. Everyone else follows as closely as they can, but 
 ## What's proved, and what's tested
 
 ### Proved
-The proofs are about calls that return. Only working out a procession's tails, shifting its departure and moving a stretch are also proved never to panic or hang.
+Three limits apply to all of these rules:
+- They're about what the program works out. That each key asks for the right thing, and that the screen and the itineraries show the answer, is only tested.
+- They hold whenever the program gives an answer. That it never crashes or hangs is proved only for working out tails, moving a departure and moving a stretch.
+- A wait is measured against the times as written. It isn't carried on to later landmarks, so a procession that waits may be late there without a warning.
 
-- **Tails.** The last participant leaves a landmark as soon as the cross has made room for everyone, they've had time to file through each narrow street ahead, and the last of them has walked from the landmark before at the stated pace. A tail is never before that exact moment, nor a whole minute after it, however many landmarks there are. That those limits describe a real crowd is only tested, against a simulation that walks every participant through the streets, at five row spacings. So is that dividing a street changes no tail.
-- **Conflicts.** Every stop has its own head and tail, and one landmark is one crossing. Two stops are a conflict exactly when they're at the same landmark and each cross arrives before the other's tail has cleared. Each conflict is listed once, with the right one waiting for the right number of minutes, and no stop is in conflict with itself. Looking up a stop's conflicts, as the screens and itineraries do, finds just those. Which spellings count as the same landmark is only tested.
-- **Offers are safe.** Applying one moves a departure or a stretch by the minutes that it says, 20 at most. A departure change moves only times before the first fixed one, and a stretch moves other times only the same way, and by as little as the pace needs. Nothing else changes, no fixed time moves, and no street needs more than the stated pace. Afterwards the conflict is gone, or is down to the shorter wait that was promised, and nobody has a new or a longer wait. An offer can't outlast the timetable that it was worked out for.
-- **Offers are found.** The changes that count are those in NOTES.md: each whole minute up to 20, earlier or later, for every stretch, and for a departure that's kept up as far as each landmark before the first fixed time. One is ruled out as impossible only if a fixed time, the pace or the ends of the two days rule it out. If any would shorten the wait and lengthen no other, one that leaves as short a wait by as few minutes is offered, for that brotherhood and in that direction, and the best comes first. How a tie is settled, and that there are four offers at most, is only tested. Other ways to spread the minutes over a route aren't tried, so a change by hand may still help when nothing is offered.
-- **Plans.** A plan changes only times. It moves no fixed one, exceeds no pace and gives nobody a new or a longer wait. However its changes add up, no time moves by more than 20 minutes, and a brotherhood that's in no conflict, or is left out, keeps all its times. It's finished only when no single change within that limit, to one that isn't left out, would shorten a wait and lengthen none. Applying it gives just the timetable that was planned, and it can't outlast the one that it was planned from. Leaving one out or putting it back changes neither the timetable nor who else is left out. That the screen lists just those times, and marks just those who are left out, is only tested.
+The rules:
+- **Tails.** A tail clears a landmark as soon as three things are true: the cross has made room for everyone, they've had time to file through each narrow street ahead, and the last of them has walked from the landmark before at the stated pace. The time given is that moment, rounded up to the minute. That a real crowd moves like this is only tested, against a simulation of every participant.
+- **Conflicts.** Two stops are a conflict exactly when they're at the same landmark and each cross arrives before the other's tail has cleared. Each conflict is listed once, with the right one waiting for the right number of minutes. Which spellings count as the same landmark is only tested.
+- **Offers and plans do no harm.** They change only times. They move no fixed time, exceed no stated pace, and give nobody a new or a longer wait. Neither can be applied once the timetable has changed.
+- **An offer does what it says.** It moves one brotherhood's departure or stretch by the minutes that it says, 20 at most. A departure change moves only times before the first fixed one. A stretch moves other times only the same way, and by as little as the pace needs. Afterwards the conflict is gone, or is down to the wait that was promised.
+- **The best offers are found.** For each of the two brotherhoods, the best earlier and the best later change are offered, if any would shorten the wait and lengthen no other. The best leaves the shortest wait, and then moves by the fewest minutes, and it's listed first. Only the departure and stretch changes that NOTES.md describes are tried, so a change by hand may still help when nothing is offered.
+- **A plan stays small.** However its changes add up, no time moves by more than 20 minutes. A brotherhood that's in no conflict keeps all its times. Applying a plan gives just the timetable that was planned.
+- **A plan doesn't stop early.** In a finished plan, no one further change within those 20 minutes would shorten a wait and lengthen none, unless it moved a brotherhood that's left out.
+- **A brotherhood that's left out keeps all its times,** in the plan and once it's applied. Leaving one out or putting it back changes neither the timetable nor who else is left out.
 - **`+` and `-`** never move a fixed time, exceed the pace or change another route.
 - **Routes.** Every route, whether typed, loaded or suggested, has its times in order and needs no more than its stated pace. That's checked whenever a route is made, and the proof shows that the check is exact and can't be skipped.
-- **Midnight.** A clock time that's less than twelve hours from the time it's read against is put on the right side of midnight. Parsing and printing times, and choosing the time to read against, are only tested.
-- **Undo.** Until you quit, no key loses a version of the timetable. After any change, undo leads back through every one, even those that had been undone. Undo and redo each move one step.
-- **Saving.** A save that fails isn't taken for a success: after each try, the timetable is recorded as saved or there's a failure to show. What reaches the disk is only tested.
+- **Midnight.** A time that you type goes on the day that puts it within twelve hours of a nearby time, such as the stop before, if either day does. Picking that nearby time, and reading and printing times, are only tested.
+- **Undo.** Until you quit, no change, undo or redo loses a version of the timetable. After any change, undo leads back through every one, even those that had been undone. Undo and redo each move one step.
+- **Saving.** A save that fails is never taken for a success. What reaches the disk is only tested.
 
 ### Only tested
-- The screens, forms and itineraries: that each key does its job, and that what's drawn and printed is what was worked out.
-- That a plan comes to an end, that each step is the smallest that gives its gain, and that a timetable with the same ones left out always gets the same plan. Offers and plans are also compared with a slow version that makes every change by hand.
-- That a crowded day of 10 brotherhoods with 30 landmarks each gets its offers within a second and its plan within ten, also after `x`. They took about a fiftieth of a second and one second.
+- The screens, forms and itineraries: that each key does its job, and that what's drawn and printed is what was worked out. That includes a plan's list of who moves and who is left out, and that `s` says nothing helps only when the plan moves nothing.
+- That dividing a street changes no tail, how a tie between offers is settled, and that there are four offers at most.
+- That the search for offers or a plan comes to an end, that each step of a plan is the smallest that gives its gain, and that a timetable with the same ones left out always gets the same plan. Offers and plans are also compared with a slow version that makes every change by hand.
+- That one crowded day of 10 brotherhoods with 30 landmarks each gets its offers within a second and its plan within ten, also after `x`. They took about a fiftieth of a second and one second. Other days of that size can be slower: REVIEWS.md has one whose plan took 15 seconds.
 - Adding and deleting landmarks, and fixing a cathedral time as it's entered or read from a file.
 - Reading and writing the file, and never overwriting someone else's. That includes a full disk, two copies at once, and a kill, a power cut or a failing disk in the middle of a save.
 - That printing never destroys a timetable, even on a failing disk or while another copy saves it.
