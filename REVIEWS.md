@@ -28,7 +28,7 @@ Run `tmp/main slow.json`, and press `2` and `s`.
 
 **Right answer.** A plan within ten seconds. NOTES.md says "For 10 brotherhoods of 30 landmarks, offers appear within a second and a plan within ten", whatever their times.
 
-**What it did.** It showed "Working…" for 14.9, 14.7 and 13.2 s in three runs on an idle machine, and then "Conflicts 1350 → 1350, waiting 560403 → 504105 min". Offers were quick, and Esc gave up at once. A few other days with everyone on one route, up to 3 minutes apart, also took over ten seconds. Every day with them further apart took under five.
+**What it did.** It showed "Working…" for 14.9, 14.7 and 13.2 s in three runs on an idle machine, and then "Conflicts 1350 → 1350, waiting 560403 → 504105 min". Offers were quick, and Esc gave up at once. A few other days with everyone on one route, up to 3 minutes apart, also took over ten seconds. Every other day that was tried took under ten.
 
 ### For the owner to decide
 These aren't counted as bugs, since README.md or NOTES.md allows them or doesn't rule them out. Each was seen, and could hurt.
