@@ -69,7 +69,7 @@ The rules:
 - **Conflicts.** Two stops are a conflict exactly when they're at the same landmark and each cross arrives before the other's tail has cleared. Each conflict is listed once, with the right one waiting for the right number of minutes. Which spellings count as the same landmark is only tested.
 - **Offers and plans do no harm.** They change only times. They move no fixed time, exceed no stated pace, and give nobody a new or a longer wait. Neither can be applied once the timetable has changed.
 - **An offer does what it says.** It moves one brotherhood's departure or stretch by the minutes that it says, 20 at most. A departure change moves only times before the first fixed one. A stretch moves other times only the same way, and by as little as the pace needs. Afterwards the conflict is gone, or is down to the wait that was promised.
-- **The best offers are found.** For each of the two brotherhoods, the best earlier and the best later change are offered, if any would shorten the wait and lengthen no other. The best leaves the shortest wait, and then moves by the fewest minutes, and it's listed first. Only the departure and stretch changes that NOTES.md describes are tried, so a change by hand may still help when nothing is offered.
+- **The best offers are found.** For each of the two brotherhoods, the best earlier and the best later change are offered, if any would shorten the wait and lengthen no other. The best leaves the shortest wait, and then moves by the fewest minutes. The offers are listed best first. Only the departure and stretch changes that NOTES.md describes are tried, so a change by hand may still help when nothing is offered.
 - **A plan stays small.** However its changes add up, no time moves by more than 20 minutes. A brotherhood that's in no conflict keeps all its times. Applying a plan gives just the timetable that was planned.
 - **A plan doesn't stop early.** In a finished plan, no one further change within those 20 minutes would shorten a wait and lengthen none, unless it moved a brotherhood that's left out.
 - **A brotherhood that's left out keeps all its times,** in the plan and once it's applied. Leaving one out or putting it back changes neither the timetable nor who else is left out.
