@@ -1,11 +1,13 @@
 // These tests run the real main on a simulated machine.
 import sim
+import tasks
 import extra/tui
 import server/scenarios {
   CommandResult, HostProcess, becomes_true, main_host, read_file, read_file_bytes, write_file,
   run_command, start_command,
 }
 import ./builders { Sketch, a_long_search, heads, in_pairs, sketched, timetable_of, two_waits }
+import ./driver { down, escape, left }
 
 const example_json: [u8] = embed "../examples/palm-sunday.json"
 
@@ -189,6 +191,38 @@ test "L doesn't load the file from under an open dialog" with scenarios {
     press(app, "\x1b", "Holy Monday")
     expect becomes_true(1s, () => not screen(app).contains(shown))
     press(app, "L", "Loaded the file")
+  })
+}
+
+// Types the keys, and returns the screen once any change has had time to be saved.
+fn screen_after(app: HostProcess, keys: Str) -> Text {
+  app.type_text(keys)
+  _ = tasks.sleep(500ms)
+  screen(app)
+}
+
+// A terminal sends Alt and a key as Esc followed at once by that key.
+fn alt(key: Str) -> Text { escape + key }
+
+test "Alt keys don't close a form, free a cathedral time or delete a landmark" with scenarios {
+  with_example(() => {
+    app = open("new.json")
+    expect screen_after(app, "x{left}{down.repeat(4)}\r").contains("Esc cancel")
+    day = read_file("new.json") else panic("the example wasn't saved")
+    for key in ["f", "b", "d", "\x7f", "q"] {
+      expect screen_after(app, alt(key)).contains("Esc cancel") and read_file("new.json") == day
+    }
+
+    route = screen_after(app, escape)
+    expect route.contains("23:50*") and not route.contains("Esc cancel")
+    for key in ["f", "d"] {
+      expect screen_after(app, alt(key)) == route and read_file("new.json") == day
+    }
+
+    expect not screen_after(app, "f").contains("23:50*")
+    expect screen_after(app, "u").contains("23:50*")
+    plan = screen_after(app, "2s")
+    expect plan.contains("A plan for the day") and screen_after(app, alt("x")) == plan
   })
 }
 
