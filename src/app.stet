@@ -20,9 +20,13 @@ pub type Notice = done(Text) | refused(Text)
 // Undo and redo go to where the change was made, so that their effect can be seen.
 pub data Version { timetable: Timetable, procession: Size, stop: Size }
 
-// How much searching is done between one look at the keys and the next. This takes about a tenth of
+// How much searching is done before the screen says that it's working. This takes about a tenth of
 // a second, and is enough for the offers between two routes of 30 landmarks.
-const effort_at_a_time = 1_200_000
+const effort_at_first = 1_200_000
+
+// How much is done from then on, between one look at the keys and the next. It has to be brief,
+// since an Esc and a key that pile up meanwhile are read as Alt and that key.
+const effort_at_a_time = 300_000
 
 // The state is copied for every key, so its large parts are shared.
 pub type App {
@@ -211,7 +215,7 @@ pub fn App.ask_for_offers(edit self) {
 
   @offers = Offers.new(@schedule, @schedule.conflicts[@conflict])
   @offer = 0
-  @work()
+  @work(effort_at_first)
 }
 
 pub fn App.ask_for_plan(edit self) {
@@ -225,7 +229,7 @@ pub fn App.ask_for_plan(edit self) {
 
   @plan = Plan.new(@schedule)
   @chosen = 0
-  @work()
+  @work(effort_at_first)
 }
 
 pub fn App.is_working(self) -> Bool {
@@ -234,12 +238,12 @@ pub fn App.is_working(self) -> Bool {
 }
 
 // Searches for a moment more.
-pub fn App.work(edit self) {
+pub fn App.work(edit self, effort: Int = effort_at_a_time) {
   claim @schedule.timetable == old @schedule.timetable
   claim if @plan is some(now) { old @plan is some(was) and now.left_out == was.left_out }
 
-  if edit @offers is some(offers) { offers.advance(effort_at_a_time) }
-  if edit @plan is some(plan) { plan.advance(effort_at_a_time) }
+  if edit @offers is some(offers) { offers.advance(effort) }
+  if edit @plan is some(plan) { plan.advance(effort) }
   if @plan is some(plan) and plan.is_done() { @present(plan.listed()) }
 }
 
@@ -276,7 +280,7 @@ pub fn App.toggle_left_out(edit self) {
   var left_out = (@plan else panic("there's no plan")).left_out
   if left_out.has(@chosen) { _ = left_out.swap_remove(@chosen) } else { left_out.add(@chosen) }
   @plan = Plan.new(@schedule, left_out)
-  @work()
+  @work(effort_at_first)
 }
 
 // Drops the offers or the plan, whether or not they're ready.

@@ -125,7 +125,8 @@ test "when nothing is offered, the dialog doesn't deny a change that would help"
     in_pairs("San Roque", "Cuna 19:40*", 800),
   ]))
   dialog = driver.press("2\r")
-  expect driver.press("{escape}w{"+".repeat(21)}").contains("No conflicts")
+  _ = driver.press(escape)
+  expect driver.press("w{"+".repeat(21)}").contains("No conflicts")
   expect dialog.contains("None of the changes that were tried") and not dialog.contains("departure")
   expect dialog.contains("may still help")
 }
@@ -268,6 +269,7 @@ test "a long search says that it's working, and takes no key for an answer" {
   (key, result) = each(("\r", "La Cena leaves 10 min later: no wait"), ("s", "Conflicts 1 → 0"))
   expect driver.press("2" + key).contains("Working")
   expect driver.press("\ru1+").contains("Esc give up")
+  expect driver.press("\x1bx").contains("Esc give up")  // Alt-X
   expect driver.wait().contains(result)
   expect driver.app.schedule.timetable == a_long_search()
 }
@@ -397,7 +399,8 @@ test "if nothing helps, s says so and leaves nothing to undo" {
   ]))
   expect driver.press("2").contains("21:20 Catedral La Cena La Paz 10 min")
   expect driver.press("\r").contains("None of the changes that were tried")
-  expect driver.press(escape + "s").contains("No change that was tried shortens any wait.")
+  _ = driver.press(escape)
+  expect driver.press("s").contains("No change that was tried shortens any wait.")
   expect driver.press("u").contains("There's nothing to undo.")
 }
 
@@ -480,7 +483,8 @@ test "← and → go round the brotherhoods that a plan lists, and keep the chos
     expect chosen_on(driver.press(right)) == "[La Hiniesta {i % 12 + 1}]"
   }
 
-  expect chosen_on(driver.press(escape + "s")) == "[La Hiniesta 1]"
+  _ = driver.press(escape)
+  expect chosen_on(driver.press("s")) == "[La Hiniesta 1]"
 }
 
 test "↑ and ↓ scroll a plan without choosing, even past the chosen name" {
@@ -564,7 +568,8 @@ test "being left out ends with the plan, and has no effect on offers" {
   expect driver.app.schedule.timetable == two_waits()
   expect driver.press("s").contains("Conflicts 2 → 0, waiting 15 → 0 min")
   expect offers_on(driver.press("x\r\r")).has("La Hiniesta leaves 5 min later: no wait")
-  expect driver.press(escape + "s").contains("Conflicts 1 → 0, waiting 5 → 0 min")
+  _ = driver.press(escape)
+  expect driver.press("s").contains("Conflicts 1 → 0, waiting 5 → 0 min")
 }
 
 test "the others still move by no more than 20 minutes" {
@@ -694,7 +699,8 @@ test "the same ones left out give the same plan, however they came to be" {
   var driver = Driver.new(timetable_of(waiting_pairs(3)))
   expected = without_brackets(driver.press("2sx" + left + "x"))
   keys = each("{left}x{right}x", "x{right}x{right}x{left}x", "xxx{left}xxx")
-  expect without_brackets(driver.press("{escape}s{keys}")) == expected
+  _ = driver.press(escape)
+  expect without_brackets(driver.press("s{keys}")) == expected
 }
 
 test "a name that's wider than the plan doesn't hide that it's left out" {

@@ -10,8 +10,8 @@ pub const up = "\x1b[A"
 pub const down = "\x1b[B"
 pub const right = "\x1b[C"
 pub const left = "\x1b[D"
-pub const escape = "\x1b"
-pub const erase = "\x15"  // Ctrl-U, which empties a field
+pub const escape = "\x1b"  // This has to end a press, since before another key it means Alt.
+pub const erase = "\x15"   // Ctrl-U, which empties a field
 
 pub data Driver { app: App, session: ui.Session }
 
@@ -27,7 +27,7 @@ pub fn Driver.render(edit self) -> Frame {
 
 // Returns the screen after these keys, with each run of spaces made one.
 pub fn Driver.press(edit self, keys: Str) -> Text {
-  @session.send_keys(keys, uses_alt: false)
+  @session.send_keys(keys)
   @render().text().lines().map(line => line.words().list().join(" ")).join("\n")
 }
 

@@ -50,7 +50,8 @@ test "saving a form as it opened changes nothing, and nor does canceling" {
 test "a brotherhood can't be given a pace that its route exceeds, or another's name" {
   var driver = Driver.example()
   expect driver.press("b\t\t{erase}10\r").contains("At 10 m/min, the cross can't reach San Pedro")
-  expect driver.press("{escape}b{erase}el amor\r").contains("already a brotherhood called El Amor")
+  _ = driver.press(escape)
+  expect driver.press("b{erase}el amor\r").contains("already a brotherhood called El Amor")
 }
 
 test "more participants make a conflict appear at once" {

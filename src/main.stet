@@ -50,8 +50,7 @@ fn print_itineraries(path: Path) {
 fn run_on_screen(path: Path, print_path: Path) -> ui.Ending {
   var desk = Desk.new(load(path) else Timetable.new())
   (ending, received) = terminal.full_screen(time_to_stop, screen => with ScreenIo = screen.io() {
-    // With no Alt keys, an Esc that closes a dialog can't swallow the key after it.
-    options = ui.Options { uses_alt: false, uses_mouse: false }
+    options = ui.Options { uses_mouse: false }
     ui.run(edit desk, options, (edit draft, edit provider) => with ui.View = edit provider {
       draft.show(path, print_path)
     })

@@ -74,7 +74,8 @@ test "whatever keys are pressed, undo leads back to the start and redo to the en
 
   last = driver.app.schedule.timetable
   steps = driver.app.undo_stack.size
-  _ = driver.press(escape + "u".repeat(steps))
+  _ = driver.press(escape)
+  _ = driver.press("u".repeat(steps))
   expect driver.app.schedule.timetable == file_format.example()
   _ = driver.press("r".repeat(steps))
   expect driver.app.schedule.timetable == last

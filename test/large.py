@@ -54,7 +54,10 @@ def on_screen(path):
     def press(keys, expected):
         """Types the keys, and returns the seconds until a word is drawn."""
         started, output = time.monotonic(), b""
-        os.write(terminal, keys)
+        if keys.startswith(b"\x1b"):
+            os.write(terminal, b"\x1b")
+            time.sleep(1)  # A key that came at once would be read as Alt and that key.
+        os.write(terminal, keys.removeprefix(b"\x1b"))
         while expected not in output:
             is_in_time = time.monotonic() - started < 60 and select.select([terminal], [], [], 60)[0]
             assert is_in_time, (keys, expected, output[-500:])
