@@ -1,5 +1,5 @@
-import ./builders { heads }
-import ./driver { Driver, down, escape, left, right }
+import ./builders { heads, in_pairs, timetable_of, walking }
+import ./driver { Driver, down, erase, escape, left, right }
 import ./file_format
 import ./timetable { Timetable }
 
@@ -84,4 +84,42 @@ test "whatever keys are pressed, undo leads back to the start and redo to the en
 test "a screen of any size can be drawn" (columns: u8, rows: u8) {
   var driver = Driver.new(file_format.example(), (Int(columns), Int(rows % 64)))
   expect driver.press(each("", "a", "D", "2", "2\r", "2s", "3", "4")).lines().size <= rows % 64 + 1
+}
+
+// What the screen says about the days, if anything.
+fn day_warning(screen: Str) -> Text? {
+  copy try screen.lines().first_where(line => line.contains("Check the days"))
+}
+
+test "a departure that's corrected onto the wrong day is pointed out, until +0 puts it right" {
+  var driver = Driver.new(timetable_of([in_pairs("El Amor", "Cuna 17:10", 1200)]))
+  screen = driver.press("nLa Paz\r1200\r30\raCuna\r5:30\r2\r")
+  expect screen.contains("05:30+1") and day_warning(screen) is none
+
+  warning = "Check the days: El Amor leaves at 17:10, La Paz at 17:00+1."
+  expect day_warning(driver.press("\r{down}{erase}17:00\r")) == warning
+  expect day_warning(driver.press("2")) == warning
+
+  expect day_warning(driver.press("1\r{down}{erase}17:00+0\r")) is none
+  conflicts = driver.press("2")
+  expect conflicts.contains("17:10 Cuna El Amor La Paz 20 min") and day_warning(conflicts) is none
+}
+
+test "departures are pointed out from 18 hours apart" {
+  (early, late, is_warned) = each(
+    ("01:00", "01:00+1", true),
+    ("01:00", "19:00", true),
+    ("01:00", "18:59", false),
+    ("15:00", "02:30+1", false),
+  )
+
+  var driver = Driver.new(timetable_of([
+    in_pairs("El Silencio", "Cuna {early}", 1200),
+    in_pairs("La Paz", "Cuna {late}", 1200),
+    walking("La Cena", 1200, []),
+  ]))
+  warning = "Check the days: El Silencio leaves at {early}, La Paz at {late}."
+  for keys in ["1", left, "2"] {
+    expect day_warning(driver.press(keys)) == if is_warned { warning } else { none }
+  }
 }
