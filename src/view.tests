@@ -1,6 +1,8 @@
 import ./builders { heads, in_pairs, timetable_of, walking }
 import ./driver { Driver, down, erase, escape, left, right }
+import ./clock
 import ./file_format
+import ./procession { Name }
 import ./timetable { Timetable }
 
 test "a route shows head and tail, and marks its conflicts" {
@@ -122,4 +124,40 @@ test "departures are pointed out from 18 hours apart" {
   for keys in ["1", left, "2"] {
     expect day_warning(driver.press(keys)) == if is_warned { warning } else { none }
   }
+}
+
+// Departures fall on a few times, so that ties and gaps of just 18 hours are common.
+data Departure { quarter_days: QuarterDays, is_a_minute_late: Bool }
+type QuarterDays = Int where 0 <= it < 8
+
+test "however the routes got their days, the first and last to leave are named if they're far apart" (
+  departures: List<Departure?>,
+) {
+  var routes = List<procession.Procession>(), leaving = List<(Int, Text)>()
+  for index, departure in departures.first_items(6) {
+    name = Name("B{index}")
+    if departure is some(drawn) {
+      time = drawn.quarter_days * 6 * 60 + Int(drawn.is_a_minute_late)
+      routes.push(
+        in_pairs(name, "Cuna {clock.label(time)}, Home {clock.label(time + 300 - index)}")
+      )
+      leaving.push((time, name))
+    } else {
+      routes.push(walking(name, 400, []))
+    }
+  }
+
+  var expected: Text? = none
+  if leaving.sorted().first() is some((early, first)) {
+    (late, last) = leaving.sorted_by(((time, _)) => -time)[0]
+    if late - early >= 18 * 60 {
+      expected =
+        "Check the days: {first} leaves at {clock.label(early)}, {last} at {clock.label(late)}."
+    }
+  }
+
+  var driver = Driver.new(timetable_of(routes))
+  for _ in routes { expect day_warning(driver.press(right)) == expected }
+  expect day_warning(driver.press("2")) == expected
+  expect day_warning(driver.press("3")) is none and day_warning(driver.press("4")) is none
 }
