@@ -52,6 +52,14 @@ Routes meet only at landmarks. If two routes share a street, give that street a 
 
 Landmarks are compared without their case, accents, spacing or punctuation, so "Sta. Cruz" and "sta cruz" are one place. Each route keeps the spelling that you typed. Abbreviations aren't guessed at: "Sta Cruz" and "Santa Cruz" are two places.
 
+## A route on the wrong day
+
+A route that's on the wrong day meets nobody, so it loses its conflicts. That can happen because a typed time goes on the nearer day: `5:30` is taken as after midnight, and correcting it to `17:00` then gives 17:00+1. In a file, a time with no `+1` is on the day itself, even `01:00`.
+
+So while the earliest and the latest departure are 18 hours or more apart, the Routes and Conflicts screens say "Check the days: El Amor leaves at 17:10, La Paz at 17:00+1." In a tie they name the one that's listed first. It's only a warning, and isn't on the itineraries.
+
+To put the day right, edit the landmark and end its time with `+0` for the day itself or `+1` for the next, as in `17:00+0`. Do that for every landmark on the route, since the warning looks only at departures. Times have to stay in order, so start at the first landmark to move a route a day earlier, and at the last to move it a day later.
+
 ## When the tail clears
 
 The cross keeps to its times. Everyone else follows as closely as they can, but nobody walks faster than the brotherhood's stated pace, and no street holds more rows than fit in it. So the tail stays on a corner longer when the cross slows down, or when there's a narrow street ahead or behind. NOTES.md has the finer rules, and the open questions.

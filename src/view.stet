@@ -8,6 +8,7 @@ import ./form_view
 import ./itinerary_view
 import ./route_view
 import ./styles
+import ./warnings
 
 // This runs again after every key or timer, so change the state only inside a handler.
 pub fn show(edit app: App) {
@@ -38,6 +39,7 @@ pub fn show(edit app: App) {
       }
     }
 
+    if app.screen is :routes | :conflicts { warning_line(app) }
     notice_line(app)
     key_line(keys + ["u undo", "r redo", "q quit"])
   })
@@ -87,6 +89,12 @@ fn screen_tabs(current: Screen) {
     runs.push(Run { text: "─".repeat(max(width - tui.row_width(runs), 0)), style: styles.muted })
     ui.styled_text(runs, wraps: false)
   })
+}
+
+fn warning_line(app: App) {
+  if warnings.about_days(app.schedule.timetable) is some(warning) {
+    ui.text(warning, style: styles.bad)
+  }
 }
 
 fn notice_line(app: App) {

@@ -1,5 +1,5 @@
 import ./builders { heads, in_pairs, timetable_of, walking }
-import ./driver { Driver, down, erase, escape, left, right }
+import ./driver { Driver, down, erase, escape, left, right, up }
 import ./clock
 import ./file_format
 import ./procession { Name }
@@ -160,4 +160,12 @@ test "however the routes got their days, the first and last to leave are named i
   for _ in routes { expect day_warning(driver.press(right)) == expected }
   expect day_warning(driver.press("2")) == expected
   expect day_warning(driver.press("3")) is none and day_warning(driver.press("4")) is none
+}
+
+test "a whole route changes its day as README.md says, a landmark at a time" {
+  var driver = Driver.new(timetable_of([in_pairs("La Paz", "Church 17:00+1, Cuna 17:30+1")]))
+  _ = driver.press("\r{down}{erase}17:00+0\r{down}\r{down}{erase}17:30+0\r")
+  expect heads(driver.app.processions()[0]) == "17:00 17:30"
+  _ = driver.press("\r{down}{erase}17:30+1\r{up}\r{down}{erase}17:00+1\r")
+  expect heads(driver.app.processions()[0]) == "17:00+1 17:30+1"
 }
