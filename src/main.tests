@@ -4,7 +4,7 @@ import tasks
 import extra/tui
 import server/scenarios {
   CommandResult, HostProcess, becomes_true, main_host, read_file, read_file_bytes, write_file,
-  run_command, start_command,
+  remove_file, run_command, start_command,
 }
 import ./builders { Sketch, a_long_search, heads, in_pairs, sketched, timetable_of, two_waits }
 import ./driver { down, escape, left, right, up }
@@ -333,6 +333,47 @@ test "p writes the itineraries as they now stand" with scenarios {
     press(app, "p", "Wrote 6 itineraries to {path}")
     expect read_file(path) == run_command("day.json --print").stdout
     expect read_file(path) is some(sheets) and sheets.contains("20:32")
+  })
+}
+
+const changed_elsewhere = "Someone else changed the file. Press L to load their version."
+
+// La Hiniesta waits 5 minutes for El Amor, unless it's at 22:30 or later.
+fn at_cuna(hiniesta: Str = "22:25") -> Text {
+  file_format.encode(timetable_of([
+    in_pairs("El Amor", "Cuna 22:00*", 1200),
+    in_pairs("La Hiniesta", "Cuna {hiniesta}", 1200),
+  ]))
+}
+
+fn sheets_for(day: Str) -> Text { itinerary.for_all(Schedule.new(file_format.decode(day))) }
+
+test "after another copy applies a plan, p prints nothing until L has loaded it" with scenarios {
+  earlier_sheets: Text? = each(none, "last year's")
+  with_example(() => {
+    write_file("cuna.json", at_cuna())
+    if earlier_sheets is some(text) { write_file("itineraries.txt", text) }
+    first = open("cuna.json")
+    expect screen_after(open("cuna.json"), "2s\r").contains("The plan is applied.")
+    expect read_file("cuna.json") == at_cuna("22:30")
+
+    press(first, "4p", changed_elsewhere)
+    expect read_file("itineraries.txt") == earlier_sheets
+    press(first, "L", "Loaded the file")
+    press(first, "p", "Wrote 2 itineraries")
+    expect read_file("itineraries.txt") == sheets_for(at_cuna("22:30"))
+  })
+}
+
+test "p prints if the file was only indented anew, deleted or damaged" with scenarios {
+  contents: Text? = each(at_cuna().replace("  ", "\t"), none, at_cuna().replace("22:25", "22:65"))
+  with_example(() => {
+    write_file("cuna.json", at_cuna())
+    app = open("cuna.json")
+    if contents is some(text) { write_file("cuna.json", text) } else { remove_file("cuna.json") }
+    press(app, "4p", "Wrote 2 itineraries")
+    expect read_file("itineraries.txt") == sheets_for(at_cuna())
+    expect read_file("cuna.json") == contents
   })
 }
 
