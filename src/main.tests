@@ -377,6 +377,87 @@ test "p prints if the file was only indented anew, deleted or damaged" with scen
   })
 }
 
+test "whatever this copy has done, p refuses just if the file holds another timetable"
+    with scenarios {
+  // The keys that it gets before and after the file changes, and the time that they leave.
+  (before, after, ours) = each(
+    ("", "", "22:25"),
+    ("+", "", "22:26"),
+    ("", "+", "22:26"),
+    ("+", "u", "22:25"),
+    ("", "+u", "22:25"),
+  )
+  has_time_to_save = each(false, true)
+  (theirs, is_another): (Text?, Bool) = each(
+    (at_cuna("22:30"), true),
+    (at_cuna().replace("El Amor", "La Paz"), true),
+    (at_cuna(if before.is_empty() { "22:25" } else { "22:26" }).replace("\n", "\r\n"), false),
+    (at_cuna("22:30").replace("22:30", "22:65"), false),
+    ("", false),
+    (none, false),
+  )
+
+  with_example(() => {
+    write_file("cuna.json", at_cuna())
+    app = open("cuna.json")
+    _ = screen_after(app, right + before)
+    if theirs is some(text) { write_file("cuna.json", text) } else { remove_file("cuna.json") }
+    if has_time_to_save { _ = screen_after(app, after) } else { app.type_text(after) }
+
+    shown = screen_after(app, "4p")
+    expect shown.contains(if is_another { changed_elsewhere } else { "Wrote 2 itineraries" })
+    expect read_file("itineraries.txt") == if is_another { none } else { sheets_for(at_cuna(ours)) }
+    if is_another and theirs is some(day) {
+      // L still works once the message has gone, and u takes it back.
+      expect screen_after(app, "14Lp").contains("Wrote 2 itineraries")
+      expect read_file("itineraries.txt") == sheets_for(day) and read_file("cuna.json") == day
+      _ = screen_after(app, "u")
+      expect read_file("cuna.json") == at_cuna(ours)
+    }
+  })
+}
+
+test "a failing disk doesn't let p print a timetable that's been replaced" with scenarios {
+  with_example(() => {
+    write_file("cuna.json", at_cuna())
+    app = open("cuna.json")
+    write_file("cuna.json", at_cuna("22:30"))
+    keys = each("4pq", "{right}+4pq")
+    _ = simulate(() => {
+      app.type_text(keys)
+      app.wait_for_exit(60s)
+    })
+
+    expect read_file("itineraries.txt") is none
+  })
+}
+
+test "p doesn't put old times over those that another copy prints meanwhile" with scenarios {
+  operation = each(1..=50)
+  with_example(() => {
+    write_file("cuna.json", at_cuna())
+    printer = open("cuna.json")
+    (_, is_printed) = sim.pause_at_file_operation(
+      operation,
+      1m,
+      () => {
+        printer.type_text("4pq")
+        printer.wait_for_exit(2m)
+      },
+      _ => {
+        planner = open("cuna.json")
+        planner.type_text("2s\r4p")
+        becomes_true(10s, () => screen(planner).contains("Wrote 2 itineraries"))
+      },
+    )
+
+    if operation == 50 { expect is_printed is none }  // So no operation was left out.
+    if is_printed == true {
+      expect read_file("itineraries.txt") == sheets_for(at_cuna("22:30"))
+    }
+  })
+}
+
 test "p never overwrites the timetable, and says if it can't write" with scenarios {
   (arguments, keys, message) = each(
     ("day.json --out ./day.json", "4p", "would overwrite the timetable"),
