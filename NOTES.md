@@ -1,7 +1,7 @@
 # Notes
 
 ## Open questions about the spec
-None.
+- Should `p` print when the timetable's file is there but can't be read, as when permission is denied or the disk fails? Someone may have replaced it, so for now rule 14 wins, and `p` says "Can't print" and why.
 
 ## Rules that must always hold
 1. A crossing is occupied from the head's arrival until the last participant leaves it. A tail is never shown as clear before the last participant has left, nor a whole minute after, however narrow the streets and however many the landmarks.
@@ -17,6 +17,7 @@ None.
 11. Applying a plan does exactly what it showed, and nothing changes until then.
 12. A brotherhood that's left out of a plan keeps every one of its times.
 13. No key that I press in a form changes the timetable until I save the form.
+14. `p` never prints a timetable that someone else has since replaced with another.
 
 ## Other rules
 - A timetable is one day and the next, with no change of the clocks. So Holy Thursday and the Madrugá share a file.
@@ -50,6 +51,7 @@ None.
 - Undo goes back to when the program was started. A change that's made after undoing doesn't drop what was undone: `u` takes back the change, and `u` again brings back all that had been undone.
 - A save never overwrites a file that's invalid, or that someone else has changed. The screen says NOT SAVED, and `L` loads the other version. Work that's still unsaved at the end is printed on the terminal, with exit code 1.
 - `p` doesn't replace a file that it can't read, since that might be a timetable. Nor does it replace the open timetable's own file, even a damaged one, and there it says "Printing would overwrite the timetable."
-- A timetable that someone deletes or replaces after the last save needs no warning, and quitting doesn't save it again.
+- Once `p` has said that someone else changed the file, `L` works until their version is loaded, or a later save or `p` finds it gone. The screen says NOT SAVED only if this copy has changes of its own.
+- Quitting gives no warning if someone has deleted or replaced the timetable since the last save, and doesn't save it again.
 - A typed number may have commas that group its digits in threes, as in 3,000. Any other comma, and any full stop, is refused, since 1,5 may mean one and a half. So is a comma in a number that starts with 0, as in 0,500.
 - Numbers are limited only far beyond real use: 1,000,000 participants, 100 abreast, 100 m between rows, 1,000 m a minute and 1,000 km for a street.

@@ -34,6 +34,8 @@ To try it, press `x` for an example of Palm Sunday (its routes and times are mad
 
 `p` refuses to write over a timetable that the program can open. Any other file that it can read is replaced without asking, even another day's timetable that has a mistake in it.
 
+If someone else has put a different timetable in the file since you last loaded or saved it, `p` writes nothing, and says "Someone else changed the file. Press L to load their version." After `L`, `p` prints theirs, and `u` puts yours back. If the file is missing, is damaged or just can't be saved, `p` prints what's on the screen.
+
 ## Offers and plans
 
 An offer moves a departure, or a stretch of one or more landmarks anywhere on either route, by up to 20 minutes. If the pace then can't be kept, other times move the same way by as little as is needed. The stretch may lie beyond the crossing, since hurrying the cross there clears the tail sooner. No offer moves a fixed time, or gives anyone a new or a longer wait.
@@ -94,5 +96,5 @@ The rules:
 - That one crowded day of 10 brotherhoods with 30 landmarks each gets its offers within a second and its plan within ten, also after `x`. They took about a fiftieth of a second and one second. Other days of that size can be slower: REVIEWS.md has one whose plan took 15 seconds.
 - Adding and deleting landmarks, and fixing a cathedral time as it's entered or read from a file.
 - Reading and writing the file, and never overwriting someone else's. That includes a full disk, two copies at once, and a kill, a power cut or a failing disk in the middle of a save.
-- That printing never destroys a timetable, even on a failing disk or while another copy saves it.
+- That printing never destroys a timetable, or prints one that someone else has replaced, even on a failing disk or while another copy saves.
 - A day of 70 brotherhoods with 60 landmarks each. Offers then took under a fifth of a second, and other keys a twentieth, though no test fails if they get slower. A plan takes minutes, and the test gives it up with Esc.

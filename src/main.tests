@@ -417,6 +417,35 @@ test "whatever this copy has done, p refuses just if the file holds another time
   })
 }
 
+test "once p has refused, quitting is a success and leaves their version" with scenarios {
+  // A copy that has nothing to print is told too.
+  ours = each(at_cuna(), `{"processions": []}`)
+  with_example(() => {
+    write_file("cuna.json", ours)
+    app = open("cuna.json")
+    write_file("cuna.json", at_cuna("22:30"))
+    shown = screen_after(app, "4p")
+    expect shown.contains(changed_elsewhere) and not shown.contains("NOT SAVED")
+    app.type_text("q")
+    expect app.wait_for_exit(5s) == 0 and read_file("cuna.json") == at_cuna("22:30")
+  })
+}
+
+test "p prints what can't be saved, but not if the file can't be read" with scenarios {
+  with_example(() => {
+    app = open("day.json")
+    sheets = run_command("day.json --print").stdout
+    main_host().edit_disk(disk => disk.max_file_size = sheets.size + 100)
+    shown = screen_after(app, "tHoly Monday\r4p")
+    expect shown.contains("NOT SAVED") and shown.contains("Wrote 6 itineraries")
+    expect read_file("itineraries.txt") is some(printed) and printed.contains("Holy Monday")
+
+    remove_file("itineraries.txt")
+    main_host().edit_disk(disk => disk.denied = ["day.json"])
+    expect screen_after(app, "p").contains("Can't print") and read_file("itineraries.txt") is none
+  })
+}
+
 test "a failing disk doesn't let p print a timetable that's been replaced" with scenarios {
   with_example(() => {
     write_file("cuna.json", at_cuna())

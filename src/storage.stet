@@ -50,14 +50,25 @@ fn Storage.knows(self, timetable: Timetable) -> Bool {
   @may_hold.any(version => version.value == timetable)
 }
 
-// Writes any other text, unless that would replace a timetable.
-pub fn write_unless_timetable(path: Path, text: Str) {
+// Fails if someone else has put another timetable in the file, or if it can't be read to see. A
+// file that's missing or damaged holds none.
+pub fn Storage.check_not_replaced(self, path: Path) {
+  if io.stat(path)?.kind != :file { return }
+
+  found = load(path) catch file_format.Unreadable(_) { return }
+  if found is some(timetable) and not @knows(timetable) { fail ChangedElsewhere {} }
+}
+
+// Writes any other text, unless that would replace a timetable. `check` runs once it's this
+// program's turn to write the file, and can fail to leave that as it is.
+pub fn write_unless_timetable<E>(path: Path, text: Str, check: readonly fn() fails E) {
   // A device, such as a printer, holds no timetable, and reading one might never end.
   if io.stat(path) is some(stat) and stat.kind is not :file { return io.save(path, text) }
 
   // This takes turns with saves, so that none can come between the look and the write.
   io.update(path, wait: longest_wait, contents => {
     if contents is some(bytes) and is_timetable(bytes) { fail HoldsTimetable {} }
+    check()
     copy text.bytes
   })
 }
