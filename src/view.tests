@@ -169,3 +169,29 @@ test "a whole route changes its day as README.md says, a landmark at a time" {
   _ = driver.press("\r{down}{erase}17:30+1\r{up}\r{down}{erase}17:00+1\r")
   expect heads(driver.app.processions()[0]) == "17:00+1 17:30+1"
 }
+
+const la_paz_is_slow = "La Paz's last street is slow, and everyone goes in at that speed."
+
+test "a slow last street is pointed out, on its route and where it blocks, and keeps its tails" {
+  var driver = Driver.new(timetable_of([
+    in_pairs("La Paz", "Church 22:00, Cuna 22:45 900, Plaza 23:00 300", 2400),
+    in_pairs("El Silencio", "Cuna 03:00+1", 1200),
+  ]))
+  expect not driver.press("").contains("is slow")
+
+  route = driver.press("{down}{down}aDoor\r23:05\r10\r2\r")
+  expect route.contains("22:45 11:30+1") and route.contains(la_paz_is_slow)
+  conflicts = driver.press("2")
+  expect conflicts.contains("El Silencio La Paz 510 min") and conflicts.contains(la_paz_is_slow)
+
+  expect driver.press("1\r{down}{down}{erase}50\r").contains(la_paz_is_slow)
+  expect not driver.press("\r{down}{down}{erase}51\r").contains("is slow")
+  joined = driver.press("\r{down}{down}{erase}10\r{up}d")
+  expect joined.contains("22:45 00:42+1") and not joined.contains("is slow")
+}
+
+test "a route of one street, or none, has no slow last street" {
+  route = each("Church 22:00", "Church 22:00, Door 23:00 1")
+  var driver = Driver.new(timetable_of([in_pairs("La Paz", route)]))
+  expect not driver.press("").contains("is slow")
+}
