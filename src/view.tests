@@ -1,7 +1,8 @@
-import ./builders { heads, in_pairs, timetable_of, walking }
+import ./builders { Sketch, heads, in_pairs, sketched, timetable_of, walking }
 import ./driver { Driver, down, erase, escape, left, right, up }
 import ./clock
 import ./file_format
+import ./itinerary
 import ./procession { Name }
 import ./timetable { Timetable }
 
@@ -194,4 +195,69 @@ test "a route of one street, or none, has no slow last street" {
   route = each("Church 22:00", "Church 22:00, Door 23:00 1")
   var driver = Driver.new(timetable_of([in_pairs("La Paz", route)]))
   expect not driver.press("").contains("is slow")
+}
+
+// What should be said of this route's last street, if anything.
+fn slow_street(route: procession.Procession) -> Text? {
+  var streets = List<(Int, Int)>()
+  for i in 1..route.stops.size {
+    streets.push((route.stops[i].metres, route.stops[i].head - route.stops[i - 1].head))
+  }
+
+  (metres, minutes) = try streets.pop()
+  if streets.is_empty() { return none }
+
+  usual_speed = F64(streets.sum(street => street.0)) / F64(streets.sum(street => street.1))
+  if F64(metres) / F64(minutes) > usual_speed / 2.0 { return none }
+  "{route.brotherhood.name}'s last street is slow, and everyone goes in at that speed."
+}
+
+fn street_warning(screen: Str) -> Text? {
+  copy try screen.lines().first_where(line => line.contains("last street"))
+}
+
+test "any slow last street is named for its route and the conflicts where it blocks, and no other" (
+  a: Sketch,
+  b: Sketch,
+  c: Sketch,
+) {
+  var driver = Driver.new(sketched([a, b, c]))
+  schedule = driver.app.schedule
+  expected = schedule.timetable.processions.map(route => slow_street(route))
+  for warning in expected {
+    expect street_warning(driver.press("1")) == warning
+    _ = driver.press(right)
+  }
+
+  for conflict in schedule.conflicts {
+    expect street_warning(driver.press("2")) == expected[conflict.holder.procession]
+    _ = driver.press(down)
+  }
+
+  expect street_warning(driver.press("4")) is none
+}
+
+// A route with more landmarks than the screen has rows.
+fn corners(start: Int) -> Text {
+  List.filled_by(30, i => "Corner{i} {clock.label(start + 10 * i)}").join(",")
+}
+
+test "both warnings can be read in full at 80 by 24, and neither is on the itineraries" {
+  name = Name(each("La Paz", "Hermandad de Nuestro Padre Jesús del Gran Poder"))
+  var driver = Driver.new(timetable_of([
+    in_pairs(name, "{corners(1200)}, Door 01:00+1 10", 2400),
+    in_pairs("El Silencio", corners(1205)),
+    in_pairs("Hermandad de la Esperanza de Triana", "Cuna 01:00"),
+  ]))
+  driver.app.save_failure = "someone else changed the file. Press L to load their version"
+
+  screen = driver.press(each("1", "2")).lines().join(" ")
+  expect screen.contains("{name}'s last street is slow, and everyone goes in at that speed.")
+  expect screen.contains(
+    "Check the days: Hermandad de la Esperanza de Triana leaves at 01:00, El Silencio at 20:05."
+  )
+  expect screen.contains("Corner3") and screen.contains("quit")
+
+  sheets = itinerary.for_all(driver.app.schedule)
+  expect not sheets.contains("is slow") and not sheets.contains("Check the days")
 }
