@@ -66,6 +66,12 @@ To put the day right, edit the landmark and end its time with `+0` for the day i
 
 The cross keeps to its times. Everyone else follows as closely as they can, but nobody walks faster than the brotherhood's stated pace, and no street holds more rows than fit in it. So the tail stays on a corner longer when the cross slows down, or when there's a narrow street ahead or behind. NOTES.md has the finer rules, and the open questions.
 
+Once the cross is home, everyone else goes in at the speed of the last street. So a short, slow one, such as 10 m in 5 minutes to the church door, can make the tails hours later.
+
+A last street is slow if its speed is half that of the route's other streets, or less. Theirs is all their metres over all their minutes, so a route of one street never has a slow one. The Routes screen then says "La Paz's last street is slow, and everyone goes in at that speed." So does the Conflicts screen, while the selected conflict is one where that brotherhood blocks. It's only a warning, and isn't on the itineraries.
+
+If everyone does go in that slowly, the tails are right. If only the cross lingers, give the last landmark an earlier time, as if the cross had walked at the speed that the rest will keep. Or delete the landmark before it, which joins the slow street to a longer one, but only if no other route needs that landmark.
+
 ## What's proved, and what's tested
 
 ### Proved

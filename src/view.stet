@@ -39,7 +39,7 @@ pub fn show(edit app: App) {
       }
     }
 
-    if app.screen is :routes | :conflicts { warning_line(app) }
+    if app.screen is :routes | :conflicts { warning_lines(app) }
     notice_line(app)
     key_line(keys + ["u undo", "r redo", "q quit"])
   })
@@ -91,7 +91,19 @@ fn screen_tabs(current: Screen) {
   })
 }
 
-fn warning_line(app: App) {
+fn warning_lines(app: App) {
+  // This is the selected route, or the one that blocks in the selected conflict.
+  in_question = if app.screen is :routes {
+    app.processions().get(app.procession)
+  } else {
+    app.schedule.conflicts.get(app.conflict)
+      .map(conflict => app.processions()[conflict.holder.procession])
+  }
+
+  if in_question is some(route) and warnings.about_last_street(route) is some(warning) {
+    ui.text(warning, style: styles.bad)
+  }
+
   if warnings.about_days(app.schedule.timetable) is some(warning) {
     ui.text(warning, style: styles.bad)
   }

@@ -36,3 +36,17 @@ fn far_apart(departures: [Departure]) -> (Departure, Departure)? {
   last = try departures.min_by(departure => -departure.time)
   if last.time - first.time < too_far_apart { none } else { (first, last) }
 }
+
+// Everyone goes in at the speed of the last street, so a slow one can make the tails hours later.
+pub fn about_last_street(procession: Procession) -> Text? {
+  stops = procession.stops
+  if stops.size < 3 { return none }
+
+  (corner, home) = (stops[stops.size - 2], stops[stops.size - 1])
+  other_metres = stops[1..stops.size - 1].sum(stop => stop.metres)
+  other_minutes = corner.head - stops[0].head
+
+  // It's slow at half the other streets' speed, or less. Multiplying out leaves nothing to round.
+  if 2 * home.metres * other_minutes > other_metres * (home.head - corner.head) { return none }
+  "{procession.brotherhood.name}'s last street is slow, and everyone goes in at that speed."
+}
