@@ -1,10 +1,11 @@
 #!/usr/bin/env python3
 """Runs the built program on far more than a real day: by default, a whole week's brotherhoods at once.
-Then times the offers, the plan and leaving one out, on a crowded day of 10 brotherhoods with 30 landmarks each.
+Then times the offers, the plan and leaving one out, on a crowded day of 10 brotherhoods with 30 landmarks each,
+and the plan for days of that size on which everyone walks one route.
 
 Usage: large.py [BROTHERHOODS LANDMARKS]
 """
-import contextlib, fcntl, json, os, pty, random, select, struct, subprocess, sys, termios, time
+import contextlib, fcntl, hashlib, json, os, pty, random, select, struct, subprocess, sys, termios, time
 
 program = os.environ["PROGRAM"]
 brotherhoods, landmarks = map(int, sys.argv[1:] or (70, 60))
@@ -106,3 +107,27 @@ with on_screen("crowded.json") as press:
     assert press(b"\x1bs", b"A plan for") < 10
     assert press(b"x", b"left out") < 10
     press(b"\r", b"applied")
+
+
+def plan_on_one_route(minutes_late, abreast, expected):
+    """Plans a first draft that was made by copying a route, and returns the times that it leaves."""
+    with open("copied.json", "w") as file:
+        json.dump({"processions": [{
+            "name": f"B{n}", "participants": 3000, "row_spacing_cm": 150, "metres_per_minute": 40,
+            "stops": [{
+                "landmark": f"C{i}", "head": label(16 * 60 + 10 * i + minutes_late(n, i)),
+                "metres": 50 if i else 0, "abreast": abreast(n, i),
+            } for i in range(30)],
+        } for n in range(10)]}, file)
+    with on_screen("copied.json") as press:
+        assert press(b"2s", expected.encode()) < 10
+        press(b"\r", b"applied")
+    with open("copied.json") as file:
+        return " ".join(stop["head"] for route in json.load(file)["processions"] for stop in route["stops"])
+
+
+times = plan_on_one_route(
+    lambda n, i: (n * i * i + i) % 7, lambda n, i: 2 + (n + i * i // 3) % 2,
+    "Conflicts 1350 → 1350, waiting 560403 → 504105 min",
+)
+assert hashlib.sha256(times.encode()).hexdigest().startswith("f364989f2ec96e2e")
