@@ -131,3 +131,7 @@ times = plan_on_one_route(
     "Conflicts 1350 → 1350, waiting 560403 → 504105 min",
 )
 assert hashlib.sha256(times.encode()).hexdigest().startswith("f364989f2ec96e2e")
+
+# Other drafts of that kind, with everyone up to this many minutes apart.
+for spread in (2, 3, 6, 9):
+    plan_on_one_route(lambda n, i: rng.randrange(spread), lambda n, i: rng.randrange(2, 4), "A plan for")
