@@ -46,7 +46,7 @@ If a brotherhood says no, choose it with `←` and `→` and press `x`. It stays
 
 A plan may not be the best possible, since no step of it lengthens a wait. It won't make one wait worse for a moment to do better in the end, or ask a brotherhood that's in no conflict to make room.
 
-On a very large day the search takes a while, and as long again after each `x`. The screen then says that it's working, and Esc gives up and closes the plan.
+On a large or crowded day the search takes a while, and as long again after each `x`. The screen then says that it's working, and Esc gives up and closes the plan.
 
 ## Where routes meet
 
@@ -99,8 +99,8 @@ The rules:
 - The screens, forms and itineraries: that each key does its job, and that what's drawn and printed is what was worked out. That includes a plan's list of who moves and who is left out, and that `s` says nothing helps only when the plan moves nothing.
 - That dividing a street changes no tail, how a tie between offers is settled, and that there are four offers at most.
 - That the search for offers or a plan comes to an end, that each step of a plan is the smallest that gives its gain, and that a timetable with the same ones left out always gets the same plan. Offers and plans are also compared with a slow version that makes every change by hand.
-- That one crowded day of 10 brotherhoods with 30 landmarks each gets its offers within a second and its plan within ten, also after `x`. They took about a fiftieth of a second and one second. Other days of that size can be slower: REVIEWS.md has one whose plan took 15 seconds.
+- That six crowded days of 10 brotherhoods with 30 landmarks each get their plans within ten seconds. On five of them everyone walks one route at nearly the same times, and each plan took about three seconds. The sixth took two, and is also tested after `x`, and for offers within a second. That isn't promised for every day of this size: of 200 generated days, half took about two seconds or less, but five took over ten, and the slowest 15.
 - Adding and deleting landmarks, and fixing a cathedral time as it's entered or read from a file.
 - Reading and writing the file, and never overwriting someone else's. That includes a full disk, two copies at once, and a kill, a power cut or a failing disk in the middle of a save.
 - That printing never destroys a timetable, or prints one that someone else has replaced, even on a failing disk or while another copy saves.
-- A day of 70 brotherhoods with 60 landmarks each. Offers then took under a fifth of a second, and other keys a twentieth, though no test fails if they get slower. A plan takes minutes, and the test gives it up with Esc.
+- A day of 70 brotherhoods with 60 landmarks each. Offers then took about a third of a second, and other keys a twentieth, though no test fails if they get slower. A plan takes minutes, and the test gives it up with Esc.

@@ -343,15 +343,23 @@ fn Aim.is_barred(self, minutes: Shift, stop: Size) -> Bool {
     barred_is_harmful(self, minutes, stop)
   }
 
+  procession = @schedule.timetable.processions[@index]
   before = @schedule.routes[@index][stop]
   head = before.head + minutes
-  @schedule.timetable.processions[@index].stops[stop].is_fixed
+  soonest_tail =
+    head + tail.least_time_to_pass(procession.brotherhood, procession.stops[stop].abreast)
+  procession.stops[stop].is_fixed
     or (@purpose is :plan(agreed) and (head - agreed.stops[stop].head).abs() > max_minutes)
     or @schedule.crossings[before.crossing].passages.any(
-      other => other.procession != @index
-        and other.head < head
-        and other.tail - head > before.wait_for(other)
+      other => other.procession != @index and must_wait_longer(before, other, head, soonest_tail)
     )
+}
+
+// Whether one of the two would wait longer if ours arrived at `head`, and cleared no sooner than
+// `soonest_tail`. In a tie only the tails say which one waits, so it has to be worse either way.
+fn must_wait_longer(ours: Passage, other: Passage, head: Int, soonest_tail: Int) -> Bool {
+  (head < other.head or other.tail - head > ours.wait_for(other))
+    and (other.head < head or soonest_tail - other.head > other.wait_for(ours))
 }
 
 fn Aim.try_change(self, minutes: Shift, way: Way, edit best: Suggestion?) {

@@ -9,7 +9,7 @@
 //
 // A moment is counted in ticks, and a tick is the time that a metre takes at the stated pace. So a
 // walk of any length is a whole number of them, and no rounding builds up along a route.
-import ./procession { Abreast, Procession, Stop }
+import ./procession { Abreast, Brotherhood, Procession, Stop }
 
 part proofs/tail
 
@@ -53,6 +53,11 @@ pub fn clearing_times(procession: Procession) -> List<Int> {
   }
 
   tails
+}
+
+// The minutes that everyone takes to pass a landmark at full pace, with nothing in their way.
+pub fn least_time_to_pass(who: Brotherhood, abreast: Abreast) -> Int {
+  (who.participants * who.spacing).ceil_div(who.pace * 100 * abreast)
 }
 
 spec fn moment_of(procession: Procession, time: Int) -> Int { time * procession.brotherhood.pace }

@@ -137,17 +137,20 @@ pub proof fn only_a_party_gains(aim: Aim, changed: Procession) {
 }
 
 // A cross that arrives after another, and before its tail, waits for it whatever its own tail does.
+// One that arrives first keeps the other waiting for at least as long as it takes to pass.
 proof fn barred_is_harmful(aim: Aim, minutes: Int, stop: Size) {
   require aim.is_valid(), stop < aim.schedule.routes[aim.index].size
 
   spec before = aim.schedule.routes[aim.index][stop]
+  spec route = aim.schedule.timetable.processions[aim.index]
+  spec head = before.head + minutes
+  spec soonest_tail = head + tail.least_time_to_pass(route.brotherhood, route.stops[stop].abreast)
   claim every other in aim.schedule.crossings[before.crossing].passages {
     every changed: Procession {
-      if stop < changed.stops.size
-          and changed.stops[stop].head == before.head + minutes
+      if is_safe_change(route, changed)
+          and changed.stops[stop].head == head
           and other.procession != aim.index
-          and other.head < before.head + minutes
-          and other.tail - (before.head + minutes) > before.wait_for(other) {
+          and must_wait_longer(before, other, head, soonest_tail) {
         not is_harmless(aim.schedule, aim.index, changed)
       }
     }
