@@ -47,7 +47,7 @@
 - A plan lists those who would move and those who are left out, in the timetable's order. If one that's put back has nothing to move, it leaves the list, and the next is chosen.
 - The search after `x` is like the one after `s`, so giving it up with Esc closes the plan.
 - No time is promised for a search on every day, even of 10 brotherhoods with 30 landmarks. README.md has what was measured. While a search goes on, the screen says that it's working, Esc gives up, and other keys but Ctrl-C do nothing.
-- Alt with a key never acts as Esc, or as that key's command. In a form Alt-B, Alt-F and Alt-D move or delete by a word, and elsewhere they do nothing. A terminal sends Alt as Esc, so a key that comes within a twentieth of a second of Esc is read as Alt and that key.
+- Alt with a key never acts as Esc, or as that key's command. A terminal sends Alt as Esc, so a key that comes within a twentieth of a second of Esc is read as Alt and that key. So is one that piles up behind Esc while the program is busy.
 - Undo goes back to when the program was started. A change that's made after undoing doesn't drop what was undone: `u` takes back the change, and `u` again brings back all that had been undone.
 - A save never overwrites a file that's invalid, or that someone else has changed. The screen says NOT SAVED, and `L` loads the other version. Work that's still unsaved at the end is printed on the terminal, with exit code 1.
 - `p` doesn't replace a file that it can't read, since that might be a timetable. Nor does it replace the open timetable's own file, even a damaged one, and there it says "Printing would overwrite the timetable."

@@ -32,6 +32,8 @@ To try it, press `x` for an example of Palm Sunday (its routes and times are mad
 | `4` Itineraries | `p` writes them all to itineraries.txt, or to the file that `--out` names. |
 | Any | `u` undoes, `r` redoes and `q` quits. |
 
+In a form, Alt-B and Alt-F move by a word, and Alt-D deletes one. Outside a form, Alt with a letter does nothing.
+
 `p` refuses to write over a timetable that the program can open. Any other file that it can read is replaced without asking, even another day's timetable that has a mistake in it.
 
 If someone else has put a different timetable in the file since you last loaded or saved it, `p` writes nothing, and says "Someone else changed the file. Press L to load their version." After `L`, `p` prints theirs, and `u` puts yours back. If the file is missing, is damaged or just can't be saved, `p` prints what's on the screen.
@@ -92,11 +94,14 @@ The rules:
 - **`+` and `-`** never move a fixed time, exceed the pace or change another route.
 - **Routes.** Every route, whether typed, loaded or suggested, has its times in order and needs no more than its stated pace. That's checked whenever a route is made, and the proof shows that the check is exact and can't be skipped.
 - **Midnight.** A time that you type goes on the day that puts it within twelve hours of a nearby time, such as the stop before, if either day does. Picking that nearby time, and reading and printing times, are only tested.
+- **Check the days.** The warning comes exactly when two departures are 18 hours or more apart, and names an earliest and a latest. Gathering the departures from the routes, and settling a tie, are only tested.
 - **Undo.** Until you quit, no change, undo or redo loses a version of the timetable. After any change, undo leads back through every one, even those that had been undone. Undo and redo each move one step.
 - **Saving.** A save that fails is never taken for a success. What reaches the disk is only tested.
 
 ### Only tested
 - The screens, forms and itineraries: that each key does its job, and that what's drawn and printed is what was worked out. That includes a plan's list of who moves and who is left out, and that `s` says nothing helps only when the plan moves nothing.
+- That no Alt key acts as Esc or as a command, and that no key in a form changes the timetable until the form is saved.
+- Which last streets count as slow.
 - That dividing a street changes no tail, how a tie between offers is settled, and that there are four offers at most.
 - That the search for offers or a plan comes to an end, that each step of a plan is the smallest that gives its gain, and that a timetable with the same ones left out always gets the same plan. Offers and plans are also compared with a slow version that makes every change by hand.
 - That six crowded days of 10 brotherhoods with 30 landmarks each get their plans within ten seconds. On five of them everyone walks one route at nearly the same times, and each plan took about three seconds. The sixth took two, and is also tested after `x`, and for offers within a second. That isn't promised for every day of this size: of 200 generated days, half took about two seconds or less, but five took over ten, and the slowest 15.
