@@ -54,10 +54,10 @@ def on_screen(path):
 
     def press(keys, expected):
         """Types the keys, and returns the seconds until a word is drawn."""
-        started, output = time.monotonic(), b""
         if keys.startswith(b"\x1b"):
             os.write(terminal, b"\x1b")
             time.sleep(1)  # A key that came at once would be read as Alt and that key.
+        started, output = time.monotonic(), b""
         os.write(terminal, keys.removeprefix(b"\x1b"))
         while expected not in output:
             is_in_time = time.monotonic() - started < 60 and select.select([terminal], [], [], 60)[0]
@@ -93,7 +93,7 @@ with on_screen("large.json") as press:
     press(b"\r", b"Changes")
     press(b"\x1bs", b"Working")
     time.sleep(0.5)  # So that Esc arrives in the middle of the search.
-    assert press(b"\x1b3", b"scroll") < 5
+    assert press(b"\x1b3", b"scroll") < 4
     press(b"4p", b"Wrote")
 
 with open("large.json") as file:
