@@ -1,7 +1,7 @@
 # Notes
 
 ## Open questions about the spec
-- Should `p` print when the timetable's file is there but can't be read, as when permission is denied or the disk fails? Someone may have replaced it, so for now rule 14 wins, and `p` says "Can't print" and why.
+None.
 
 ## Rules that must always hold
 1. A crossing is occupied from the head's arrival until the last participant leaves it. A tail is never shown as clear before the last participant has left, nor a whole minute after, however narrow the streets and however many the landmarks.
@@ -50,6 +50,7 @@
 - Alt with a key never acts as Esc, or as that key's command. A terminal sends Alt as Esc, so a key that comes within a twentieth of a second of Esc is read as Alt and that key. So is one that piles up behind Esc while the program is busy.
 - Undo goes back to when the program was started. A change that's made after undoing doesn't drop what was undone: `u` takes back the change, and `u` again brings back all that had been undone.
 - A save never overwrites a file that's invalid, or that someone else has changed. The screen says NOT SAVED, and `L` loads the other version. Work that's still unsaved at the end is printed on the terminal, with exit code 1.
+- If the timetable's file is there but can't be read, `p` says "Can't print" and why, since someone may have replaced it.
 - `p` doesn't replace a file that it can't read, since that might be a timetable. Nor does it replace the open timetable's own file, even a damaged one, and there it says "Printing would overwrite the timetable."
 - Once `p` has said that someone else changed the file, `L` works until their version is loaded, or a later save or `p` finds it gone. The screen says NOT SAVED only if this copy has changes of its own.
 - Quitting gives no warning if someone has deleted or replaced the timetable since the last save, and doesn't save it again.

@@ -66,7 +66,7 @@ To put the day right, edit the landmark and end its time with `+0` for the day i
 
 ## When the tail clears
 
-The cross keeps to its times. Everyone else follows as closely as they can, but nobody walks faster than the brotherhood's stated pace, and no street holds more rows than fit in it. So the tail stays on a corner longer when the cross slows down, or when there's a narrow street ahead or behind. NOTES.md has the finer rules, and the open questions.
+The cross keeps to its times. Everyone else follows as closely as they can, but nobody walks faster than the brotherhood's stated pace, and no street holds more rows than fit in it. So the tail stays on a corner longer when the cross slows down, or when there's a narrow street ahead or behind. NOTES.md has the finer rules.
 
 Once the cross is home, everyone else goes in at the speed of the last street. So a short, slow one, such as 10 m in 5 minutes to the church door, can make the tails hours later.
 
