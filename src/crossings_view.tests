@@ -1,4 +1,4 @@
-import ./builders { stop, timetable_of, walking }
+import ./builders { in_pairs, stop, timetable_of, walking }
 import ./driver { Driver }
 
 test "a shared crossing shows who holds it, in order across midnight" {
@@ -19,6 +19,15 @@ test "a shared crossing shows who holds it, in order across midnight" {
     La Cena 00:03+1–00:13+1 ········+▓━━━━━━━━··
     El Amor 00:13+1–00:15+1 ··················+━
     """)
+}
+
+test "the crossing that most pass comes first" {
+  var driver = Driver.new(timetable_of([
+    in_pairs("La Paz", "Cuna 20:00, Feria 20:10", 1200),
+    in_pairs("La Cena", "Cuna 21:00, Feria 21:10", 1200),
+    in_pairs("El Amor", "Feria 22:00", 1200),
+  ]))
+  expect driver.press("3").lines().filter(line => line is "Cuna" | "Feria") == ["Feria", "Cuna"]
 }
 
 test "it says so if no crossing is shared" {

@@ -1,4 +1,4 @@
-import ./builders { heads, stop, timetable_of, walking }
+import ./builders { heads, in_pairs, stop, timetable_of, walking }
 import ./driver { Driver, down, erase, escape, left }
 import ./file_format
 import ./form { Field, Form }
@@ -38,6 +38,17 @@ test "a refused entry says why, and the cursor goes to it" {
   expect driver.press("a" + typed).contains(complaint)
   expect driver.session.focused_name() == field
   expect heads(driver.app.processions()[0]) == "23:40"
+}
+
+test "a landmark between two others divides their street, so it has to be short of its end" {
+  var driver = Driver.new(timetable_of([in_pairs("La Paz", "Church 00:00, Cuna 00:20", 1200)]))
+  screen = driver.press("aFeria\r00:10\r300\r2\r")
+  expect screen.contains("Cuna is only 300 m on. For a detour, lengthen the street to it first.")
+  expect driver.session.focused_name() == "metres"
+
+  expect not driver.press("{erase}100\r").contains("Esc cancel")
+  expect driver.app.processions()[0].stops
+    == [stop("Church", "00:00"), stop("Feria", "00:10", 100), stop("Cuna", "00:20", 200)]
 }
 
 test "saving a form as it opened changes nothing, and nor does canceling" {
@@ -91,6 +102,12 @@ test "an empty timetable can be named, or filled with the example" {
   var driver = Driver.new(Timetable.new())
   expect driver.press("tMadrugá\r").starts_with("Madrugá")
   expect driver.press("x").contains("[La Cena]")
+}
+
+test "emptying the day's name brings back the first heading" {
+  var driver = Driver.new(Timetable.new())
+  expect driver.press("tMadrugá\r").starts_with("Madrugá")
+  expect driver.press("t{erase}\r").starts_with("Processions at the Crossing")
 }
 
 test "a cathedral time is fixed without being asked, until it's freed" {

@@ -1,4 +1,4 @@
-import ./builders { fixed, stop, timetable_of, walking }
+import ./builders { fixed, in_pairs, stop, timetable_of, walking }
 
 fn sample() -> Schedule {
   var timetable = timetable_of([
@@ -40,4 +40,12 @@ test "each brotherhood has a page, even with no route" {
   expect pages.size == 3
   expect pages[1].contains("! Encarnación, 23:50: waits 10 min for La Paz")
   expect pages[2].contains("No route has been entered.")
+}
+
+test "a route that loops into its own tail is told of both sides of that" {
+  looping = in_pairs("La Paz", "Feria 20:00, Relator 20:10 200, Feria 20:20 200", 1200)
+  expect for_procession(Schedule.new(timetable_of([looping])), 0).contains("""
+    ! Feria, 20:20: holds up its own cross 25 min
+    ! Feria, 20:20: waits 25 min for its own tail
+    """)
 }

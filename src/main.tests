@@ -57,6 +57,14 @@ test "--print needs no terminal" with scenarios {
   })
 }
 
+test "--print takes no --out" with scenarios {
+  with_example(() => {
+    result = run_command("day.json --print --out x.txt")
+    expect result.exit_code == 2 and result.stdout == "" and read_file("x.txt") is none
+    expect result.stderr.contains("--print writes to standard output, so it takes no --out")
+  })
+}
+
 test "it says so if there's no terminal" with scenarios {
   with_example(() => {
     result = run_command("day.json")
@@ -200,6 +208,9 @@ fn screen_after(app: HostProcess, keys: Str) -> Text {
   _ = tasks.sleep(500ms)
   screen(app)
 }
+
+// The screen as one line, so that a message can be found wherever it wraps.
+fn unwrapped(screen: Str) -> Text { screen.words().list().join(" ") }
 
 // A terminal sends Alt and a key as Esc followed at once by that key.
 fn alt(key: Str) -> Text { escape + key }
@@ -362,6 +373,45 @@ test "after another copy applies a plan, p prints nothing until L has loaded it"
     press(first, "L", "Loaded the file")
     press(first, "p", "Wrote 2 itineraries")
     expect read_file("itineraries.txt") == sheets_for(at_cuna("22:30"))
+  })
+}
+
+const bad_time = "La Hiniesta: the time at Cuna has to be like 21:30 or 00:30+1."
+
+test "L works from when p finds another timetable in the file until p finds it gone"
+    with scenarios {
+  with_example(() => {
+    write_file("cuna.json", at_cuna())
+    app = open("cuna.json")
+    route = screen(app)
+    write_file("cuna.json", at_cuna("22:30"))
+    expect screen_after(app, "L") == route
+    press(app, "4p", changed_elsewhere)
+
+    write_file("cuna.json", at_cuna().replace("22:25", "22:65"))
+    expect unwrapped(screen_after(app, "L")).contains("Can't load the file: {bad_time}")
+    remove_file("cuna.json")
+    press(app, "L", "There's no file to load.")
+
+    press(app, "p", "Wrote 2 itineraries")
+    expect read_file("itineraries.txt") == sheets_for(at_cuna("22:25"))
+    write_file("cuna.json", at_cuna("22:30"))
+    expect screen_after(app, "1L") == route
+  })
+}
+
+test "a save that an invalid file held up goes through by itself once that's mended"
+    with scenarios {
+  with_example(() => {
+    write_file("cuna.json", at_cuna())
+    app = open("cuna.json")
+    write_file("cuna.json", at_cuna().replace("22:25", "22:65"))
+    expect unwrapped(screen_after(app, right + "+"))
+      .contains("NOT SAVED: the file was changed, and is invalid: {bad_time}")
+
+    write_file("cuna.json", at_cuna())
+    expect not screen_after(app, "").contains("NOT SAVED")
+    expect read_file("cuna.json") == at_cuna("22:26")
   })
 }
 
