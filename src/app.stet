@@ -4,8 +4,9 @@ import ./form { Field, Form }
 import ./offers { Offers }
 import ./plan { Plan }
 import ./procession { Problem, Procession, Stop, is_safe_change }
+import ./proposal { Proposal }
 import ./schedule { Schedule }
-import ./suggestions
+import ./suggestions { Suggestion }
 import ./timetable { Timetable }
 
 pub table Screen | key: Char | title: Str {
@@ -16,6 +17,22 @@ pub table Screen | key: Char | title: Str {
 }
 
 pub type Notice = done(Text) | refused(Text)
+
+// While a dialog is open it takes every key, so the timetable stays as it is.
+pub type Dialog =
+  | form(Form)
+  | removal  // of the selected procession
+  | offers(Offers, selected: Size)
+  | plan(Proposal)
+
+// What it proposes is right for this timetable.
+pub spec fn Dialog.is_for(self, schedule: Frozen<Schedule>) -> Bool {
+  match self {
+    :form(_) | :removal => true
+    :offers(offers, _) => identical(offers.schedule, schedule)
+    :plan(proposal) => identical(proposal.plan.before, schedule)
+  }
+}
 
 // Undo and redo go to where the change was made, so that their effect can be seen.
 pub data Version { timetable: Timetable, procession: Size, stop: Size }
@@ -36,14 +53,7 @@ pub type App {
   pub procession: Size = 0,
   pub stop: Size = 0,
   pub conflict: Size = 0,
-  pub offer: Size = 0,
-  // The procession that's chosen in the plan, by its place in the timetable.
-  pub readonly chosen: Size = 0,
-  // At most one of these four dialogs is open, and the timetable stays as it is meanwhile.
-  pub readonly offers: Offers? = none,
-  pub readonly plan: Plan? = none,
-  pub form: Form? = none,
-  pub is_confirming_removal: Bool = false,
+  pub readonly dialog: Dialog? = none,
   // Shown until the next key.
   pub notice: Notice? = none,
   // Shown until a save succeeds.
@@ -51,9 +61,7 @@ pub type App {
   pub readonly undo_stack: List<Frozen<Version>> = [],
   redo_stack: List<Frozen<Version>> = [],
 }
-  // What's on offer is right for the timetable as it stands now.
-  claim if @offers is some(offers) { identical(offers.schedule, @schedule) }
-  claim if @plan is some(plan) { identical(plan.before, @schedule) }
+  claim if @dialog is some(dialog) { dialog.is_for(@schedule) }
   // Whatever a key does, every timetable that undo or redo could get back before it still can be.
   claim every method except [restore] {
     history(old @undo_stack, old @schedule.timetable, old @redo_stack)
@@ -128,7 +136,7 @@ fn App.version(self, procession: Size, stop: Size) -> Frozen<Version> {
 }
 
 fn App.restore(edit self, version: Version) {
-  (@offers, @plan) = (none, none)
+  @dialog = none
   @schedule = Frozen.of(Schedule.new(version.timetable))
   @procession = min(version.procession, max(@processions().size - 1, 0))
   @stop = version.stop
@@ -136,18 +144,31 @@ fn App.restore(edit self, version: Version) {
 
 pub fn App.refuse(edit self, reason: Str) { @notice = :refused(reason) }
 
-// Applies the open form. If it's refused, it stays open and this returns the field to correct.
-pub fn App.submit(edit self) -> Field? {
-  edit form = @form else panic("no form is open")
+// Opens a dialog, or updates the one that's open.
+pub fn App.open(edit self, take dialog: Dialog) {
+  proved require dialog.is_for(@schedule)
+  claim identical(self, App { ..old self, dialog: old dialog })
+
+  @dialog = dialog
+}
+
+// Closes the dialog, and gives up any search.
+pub fn App.dismiss(edit self) {
+  claim @schedule.timetable == old @schedule.timetable
+
+  @dialog = none
+}
+
+// Applies a form. If it's refused, it stays open and this returns the field to correct.
+pub fn App.submit(edit self, form: Form) -> Field? {
   changed = form.apply(@schedule.timetable) catch refusal {
-    form.complaint = refusal.message
+    @open(:form(Form { ..form, complaint: refusal.message }))
     return refusal.field
   }
 
-  subject = form.subject
-  @form = none
+  @dismiss()
   @change(changed)
-  match subject {
+  match form.subject {
     :day => {}
     :brotherhood(index) => (@procession, @stop) = (index, 0)
     :stop(_, index, _) => @stop = index
@@ -202,7 +223,7 @@ pub fn App.remove_stop(edit self) {
 pub fn App.remove_procession(edit self) {
   var timetable = @schedule.timetable
   timetable.remove(@procession)
-  @is_confirming_removal = false
+  @dismiss()
   @change(timetable)
 }
 
@@ -211,95 +232,79 @@ pub fn App.go_to(edit self, passage: Passage) {
 }
 
 pub fn App.ask_for_offers(edit self) {
-  claim @offers is some(offers) and offers.conflict == @schedule.conflicts[@conflict]
+  claim @dialog is some(:offers(offers, _)) and offers.conflict == @schedule.conflicts[@conflict]
 
-  @offers = Offers.new(@schedule, @schedule.conflicts[@conflict])
-  @offer = 0
+  @open(:offers(Offers.new(@schedule, @schedule.conflicts[@conflict]), 0))
   @work(effort_at_first)
 }
 
 pub fn App.ask_for_plan(edit self) {
   claim @schedule.timetable == old @schedule.timetable
-  claim if old @plan is none and @plan is some(plan) { plan.left_out.is_empty() }
+  claim if old @proposal() is none and @proposal() is some(now) { now.plan.left_out.is_empty() }
 
   if @schedule.conflicts.is_empty() {
     @notice = :done("There's nothing to settle.")
     return
   }
 
-  @plan = Plan.new(@schedule)
-  @chosen = 0
+  @open(:plan(Proposal.new(Plan.new(@schedule))))
   @work(effort_at_first)
 }
 
+spec fn App.proposal(self) -> Proposal? {
+  if @dialog is some(:plan(proposal)) { proposal } else { none }
+}
+
 pub fn App.is_working(self) -> Bool {
-  (@offers is some(offers) and offers.changes is none)
-    or (@plan is some(plan) and not plan.is_done())
+  match @dialog {
+    some(:offers(offers, _)) => offers.changes is none
+    some(:plan(proposal)) => not proposal.plan.is_done()
+    some(:form(_) | :removal) | none => false
+  }
 }
 
 // Searches for a moment more.
 pub fn App.work(edit self, effort: Int = effort_at_a_time) {
   claim @schedule.timetable == old @schedule.timetable
-  claim if @plan is some(now) { old @plan is some(was) and now.left_out == was.left_out }
-
-  if edit @offers is some(offers) { offers.advance(effort) }
-  if edit @plan is some(plan) { plan.advance(effort) }
-  if @plan is some(plan) and plan.is_done() { @present(plan.listed()) }
-}
-
-// Chooses a brotherhood that the finished plan lists, or closes the plan if there's none. The
-// choice moves on only if the one that was chosen isn't listed.
-fn App.present(edit self, listed: [Size]) {
-  if listed.is_empty() {
-    @plan = none
-    return @refuse("No change that was tried shortens any wait.")
+  claim if @proposal() is some(now) {
+    old @proposal() is some(was) and now.plan.left_out == was.plan.left_out
   }
 
-  @chosen = listed.first_where(index => index >= @chosen) else listed[0]
+  if edit @dialog is some(:offers(offers, _)) { offers.advance(effort) }
+  if edit @dialog is some(:plan(proposal)) { proposal.advance(effort) }
+  if @dialog is some(:plan(proposal)) and proposal.is_empty() {
+    @dismiss()
+    @refuse("No change that was tried shortens any wait.")
+  }
 }
 
-// Chooses another of the brotherhoods that the plan lists, going round at either end.
-pub fn App.choose(edit self, step: i8) {
-  claim identical(self, App { ..old self, chosen: @chosen })
-
-  listed = (@plan else panic("there's no plan")).listed()
-  at = listed.find(@chosen) else panic("the chosen brotherhood isn't listed")
-  @chosen = listed[(at + step).floor_mod(listed.size)]
-}
-
-// Leaves the chosen brotherhood out of the plan, or puts it back. The plan starts again from the
-// timetable, so it doesn't depend on who was left out first.
-pub fn App.toggle_left_out(edit self) {
+// Plans again, with the chosen brotherhood left out or put back.
+pub fn App.toggle_left_out(edit self, take proposal: Proposal) {
+  proved require identical(proposal.plan.before, @schedule)
   claim @schedule.timetable == old @schedule.timetable
-  claim if old @plan is some(was) and @plan is some(now) {
+  claim if @proposal() is some(now) {
     every index: Size {
-      now.left_out.has(index) == (was.left_out.has(index) != (index == old @chosen))
+      now.plan.left_out.has(index)
+        == ((old proposal).plan.left_out.has(index) != (index == old proposal.chosen))
     }
   }
 
-  var left_out = (@plan else panic("there's no plan")).left_out
-  if left_out.has(@chosen) { _ = left_out.swap_remove(@chosen) } else { left_out.add(@chosen) }
-  @plan = Plan.new(@schedule, left_out)
+  proposal.toggle_left_out()
+  @open(:plan(proposal))
   @work(effort_at_first)
 }
 
-// Drops the offers or the plan, whether or not they're ready.
-pub fn App.dismiss(edit self) {
-  claim @schedule.timetable == old @schedule.timetable
-
-  (@offers, @plan) = (none, none)
-}
-
 // It's one change, so one undo takes it all back.
-pub fn App.apply_plan(edit self) {
-  claim old @plan is some(plan) and @schedule.timetable == plan.after.timetable
+pub fn App.apply_plan(edit self, plan: Plan) {
+  proved require identical(plan.before, @schedule)
+  claim @schedule.timetable == plan.after.timetable
 
   // A brotherhood that said no isn't moved.
-  claim if old @plan is some(plan) {
-    every index in plan.left_out { @processions().get(index) == (old @processions()).get(index) }
+  claim every index in plan.left_out {
+    @processions().get(index) == (old @processions()).get(index)
   }
 
-  plan = @plan.take() else panic("there's no plan")
+  @dismiss()
   if plan.after.timetable == @schedule.timetable {
     @notice = :done("Nothing was changed.")
     return
@@ -309,17 +314,16 @@ pub fn App.apply_plan(edit self) {
   @notice = :done("The plan is applied. Press u to undo.")
 }
 
-// Applies the selected offer.
-pub fn App.accept(edit self) {
-  spec before = old @schedule.value
-  claim if old @offers is some(offers) and offers.changes is some(changes) {
-    is_safe_retiming(before.timetable, @schedule.timetable, changes[old @offer].index)
-      and changes[old @offer].is_carried_out(before, @schedule, offers.conflict)
-  }
+// Applies one of these offers.
+pub fn App.accept(edit self, offers: Offers, offer: Suggestion) {
+  proved require identical(offers.schedule, @schedule)
+  proved require offers.changes is some(changes) and changes.has(offer)
 
-  offers = @offers.take() else panic("nothing is on offer")
-  changes = offers.changes else panic("the offers aren't ready")
-  offer = changes[@offer]
+  spec before = old @schedule.value
+  claim is_safe_retiming(before.timetable, @schedule.timetable, offer.index)
+    and offer.is_carried_out(before, @schedule, offers.conflict)
+
+  @dismiss()
   (@procession, @stop) = (offer.index, offer.way.first())
   @reroute(_ => offer.changed)
   proof suggestions.keeps_its_promise(before, @schedule, offers.conflict, offer)

@@ -6,8 +6,10 @@ import ./app { App }
 import ./clock
 import ./conflicts { Conflict, waiting }
 import ./departure
+import ./offers { Offers }
 import ./plan { Plan }
 import ./procession { Procession }
+import ./proposal { Proposal }
 import ./schedule { Schedule }
 import ./styles
 import ./suggestions { Suggestion }
@@ -77,12 +79,6 @@ pub fn show(edit app: App) {
   if ui.is_pressed(:enter) { app.ask_for_offers() }
   if ui.is_pressed(:char('w')) { app.go_to(conflict.waiter) }
   if ui.is_pressed(:char('b')) { app.go_to(conflict.holder) }
-
-  // A list forgets its place while a search hides it, so each new plan scrolls to the chosen name.
-  is_new_plan = ui.has_changed("plan", "{app.is_working()} {app.plan?.left_out.size else 0}")
-  if app.is_working() { return working_dialog(edit app) }
-  offers_dialog(edit app)
-  plan_dialog(edit app, is_new_plan)
 }
 
 fn working_dialog(edit app: App) {
@@ -104,39 +100,36 @@ fn cell(schedule: Schedule, conflict: Conflict, column: Size) -> Text {
   }
 }
 
-fn offers_dialog(edit app: App) {
-  found = copy app.offers else return
-  offers = found.changes else return
-  schedule = app.schedule
-  ui.dialog(
-    "offers",
-    "Changes for {cell(schedule, found.conflict, 1)}",
-    width: :fixed(80),
-    gap: 1,
-    () => {
-      if offers.is_empty() {
-        ui.text(why_nothing)
-        ui.label("Esc close", style: styles.muted)
-      } else {
-        app.offer = ui.list(
-          "offers",
-          offers.size,
-          app.offer,
-          height: :fixed(offers.size),
-          i => ui.with_size(height: :fixed(1), (width, _) => ui.label(headline(offers[i], width))),
-        )
-        ui.column(() => {
-          ui.label(offers[app.offer].changed.brotherhood.name, style: styles.strong)
-          ui.text(new_times(schedule, offers[app.offer]))
-        })
+pub fn offers_dialog(edit app: App, offers: Offers, selected: Size) {
+  proved require identical(offers.schedule, app.schedule)
 
-        ui.label("Enter apply   ↑↓ choose   Esc close", style: styles.muted)
-        if ui.is_pressed(:enter) { app.accept() }
-      }
+  changes = offers.changes else return working_dialog(edit app)
+  var choice = selected, is_entered = false, is_closed = false
+  title = "Changes for {cell(offers.schedule, offers.conflict, 1)}"
+  ui.dialog("offers", title, width: :fixed(80), gap: 1, () => {
+    if changes.is_empty() {
+      ui.text(why_nothing)
+      ui.label("Esc close", style: styles.muted)
+    } else {
+      choice = ui.list("offers", changes.size, choice, height: :fixed(changes.size), i => {
+        ui.with_size(height: :fixed(1), (width, _) => ui.label(headline(changes[i], width)))
+      })
 
-      if ui.is_pressed(:escape) { app.dismiss() }
-    },
-  )
+      ui.column(() => {
+        ui.label(changes[choice].changed.brotherhood.name, style: styles.strong)
+        ui.text(new_times(offers.schedule, changes[choice]))
+      })
+
+      ui.label("Enter apply   ↑↓ choose   Esc close", style: styles.muted)
+      is_entered = ui.is_pressed(:enter)
+    }
+
+    is_closed = ui.is_pressed(:escape)
+  })
+
+  if is_closed { return app.dismiss() }
+  if is_entered { return app.accept(offers, changes[choice]) }
+  if choice != selected { app.open(:offers(offers, choice)) }
 }
 
 // If it doesn't all fit, it's the brotherhood's name that's cut short, and then the landmark's.
@@ -205,26 +198,45 @@ fn plan_rows(plan: Plan, chosen: Size) -> (List<(Text, Style)>, Size) {
   (rows, chosen_row)
 }
 
-fn plan_dialog(edit app: App, is_new: Bool) {
-  plan = copy app.plan else return
-  before = plan.before
-  after = plan.after
-  (rows, chosen_row) = plan_rows(plan, app.chosen)
+type Command = toggle_left_out | move_choice(step: i8) | apply | close
+
+pub fn plan_dialog(edit app: App, take proposal: Proposal) {
+  proved require identical(proposal.plan.before, app.schedule)
+
+  // This is watched during a search too, since the list has forgotten its place by the end of one.
+  is_newly_chosen = ui.has_changed("choice", "{proposal.choices_made}")
+  if not proposal.plan.is_done() { return working_dialog(edit app) }
+
+  command = draw_plan(proposal, is_newly_chosen) else return
+  match command {
+    :toggle_left_out => app.toggle_left_out(proposal)
+    :move_choice(step) => {
+      proposal.move_choice(step)
+      app.open(:plan(proposal))
+    }
+    :apply => app.apply_plan(proposal.plan)
+    :close => app.dismiss()
+  }
+}
+
+// Returns what a key has asked for, if anything.
+fn draw_plan(proposal: Proposal, is_newly_chosen: Bool) -> Command? {
+  before = proposal.plan.before
+  after = proposal.plan.after
+  (rows, chosen_row) = plan_rows(proposal.plan, proposal.chosen)
+  var command: Command? = none
   ui.dialog("plan", "A plan for the day", width: :fixed(80), height: :percent(75), gap: 1, () => {
     counts = "Conflicts {before.conflicts.size} → {after.conflicts.size}"
     ui.text("{counts}, waiting {waiting(before.conflicts)} → {waiting(after.conflicts)} min")
     ui.scroll_list("times", rows.size, i => ui.text(rows[i].0, style: rows[i].1))
-    if is_new { ui.scroll_to("times", chosen_row) }
+    if is_newly_chosen { ui.scroll_to("times", chosen_row) }
     ui.text(plan_key_line, style: styles.muted)
-    if ui.is_pressed(:char('x')) { app.toggle_left_out() }
-    if ui.is_pressed(:left) { choose(edit app, plan, -1) }
-    if ui.is_pressed(:right) { choose(edit app, plan, 1) }
-    if ui.is_pressed(:enter) { app.apply_plan() }
-    if ui.is_pressed(:escape) { app.dismiss() }
+    if ui.is_pressed(:char('x')) { command = :toggle_left_out }
+    if ui.is_pressed(:left) { command = :move_choice(-1) }
+    if ui.is_pressed(:right) { command = :move_choice(1) }
+    if ui.is_pressed(:enter) { command = :apply }
+    if ui.is_pressed(:escape) { command = :close }
   })
-}
 
-fn choose(edit app: App, plan: Plan, step: i8) {
-  app.choose(step)
-  ui.scroll_to("times", plan_rows(plan, app.chosen).1)
+  command
 }

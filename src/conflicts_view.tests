@@ -212,7 +212,8 @@ test "every offer's minutes and effect can be read, whatever the names" (
     walking(procession.Name("2 {long}"), 100, [stop("Campana", "20:05")]),
   ]))
   screen = driver.press("2\r")
-  offers = driver.app.offers?.changes else panic("the dialog isn't open")
+  some(:offers(found, _)) = driver.app.dialog else panic("the dialog isn't open")
+  offers = found.changes else panic("the offers aren't ready")
   expect offers.size == 4
   for offer in offers {
     way = if offer.minutes < 0 { "earlier" } else { "later" }
@@ -322,7 +323,7 @@ test "a cathedral time that a file doesn't mark is fixed, and no offer moves it"
   expect driver.press("").contains("21:00*") and driver.press(right).contains("21:20*")
   expect driver.press("2").contains("21:20 Catedral La Cena La Paz 10 min")
   _ = driver.press("\r")
-  expect driver.app.offers is some(offers) and offers.changes is some([])
+  expect driver.app.dialog is some(:offers(offers, _)) and offers.changes is some([])
 }
 
 test "a cathedral time that a file says is free can be moved" {
@@ -407,7 +408,7 @@ test "if nothing helps, s says so and leaves nothing to undo" {
 test "s does nothing on the other screens" {
   var driver = Driver.example()
   _ = driver.press(each("1", "3", "4") + "s")
-  expect driver.app.plan is none
+  expect driver.app.dialog is none
 }
 
 test "every time of a long plan can be scrolled to" {

@@ -1,12 +1,12 @@
 // The dialog in which a form is filled in.
 import extra/term_ui as ui
 import ./app { App }
+import ./form { Form }
 import ./schedule { Schedule }
 import ./styles
 import ./timetable { landmark_key }
 
-pub fn show(edit app: App) {
-  edit form = app.form else return
+pub fn show(edit app: App, take form: Form) {
   var is_entered = false, is_canceled = false
   heading = copy form.heading
   ui.dialog("form", heading, width: :fixed(74), () => {
@@ -29,8 +29,9 @@ pub fn show(edit app: App) {
     is_canceled = ui.is_pressed(:escape)
   })
 
-  if is_canceled { app.form = none }
-  if is_entered and app.submit() is some(wrong) { ui.focus(wrong.name) }
+  if is_canceled { return app.dismiss() }
+  if not is_entered { return app.open(:form(form)) }
+  if app.submit(form) is some(wrong) { ui.focus(wrong.name) }
 }
 
 // A misspelled landmark would hide its conflicts, so this shows what's already known.

@@ -54,7 +54,7 @@ test "a landmark between two others divides their street, so it has to be short 
 test "saving a form as it opened changes nothing, and nor does canceling" {
   var driver = Driver.example()
   _ = driver.press(down.repeat(each(0..10)) + "\r\rb\rt\r\rqqq" + escape)
-  expect driver.app.form is none and not driver.session.has_quit()
+  expect driver.app.dialog is none and not driver.session.has_quit()
   expect driver.app.schedule.timetable == file_format.example()
 }
 

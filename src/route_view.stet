@@ -31,13 +31,11 @@ pub fn keys(app: App) -> List<Text> {
 pub fn show(edit app: App) {
   if app.processions().is_empty() { welcome(edit app) } else { route_table(edit app) }
 
-  timetable = app.schedule.timetable
   if ui.is_pressed(:char('n')) {
-    app.form = Form.for_brotherhood(timetable, timetable.processions.size)
+    app.open(:form(Form.for_brotherhood(app.schedule.timetable, app.processions().size)))
   }
 
-  if ui.is_pressed(:char('t')) { app.form = Form.for_day(timetable) }
-  if app.is_confirming_removal { removal_dialog(edit app) }
+  if ui.is_pressed(:char('t')) { app.open(:form(Form.for_day(app.schedule.timetable))) }
 }
 
 fn welcome(edit app: App) {
@@ -64,20 +62,20 @@ fn route_table(edit app: App) {
   ui.separator()
   if ui.is_pressed(:char('a')) {
     index = if route.is_empty() { 0 } else { app.stop + 1 }
-    app.form = Form.for_stop(schedule.timetable, app.procession, index, is_new: true)
+    app.open(:form(Form.for_stop(schedule.timetable, app.procession, index, is_new: true)))
   }
 
   if ui.is_pressed(:char('b')) {
-    app.form = Form.for_brotherhood(schedule.timetable, app.procession)
+    app.open(:form(Form.for_brotherhood(schedule.timetable, app.procession)))
   }
 
-  if ui.is_pressed(:char('D')) { app.is_confirming_removal = true }
+  if ui.is_pressed(:char('D')) { app.open(:removal) }
 
   passage =
     route.get(app.stop) else return ui.label("Press a to enter the church that it leaves from.")
   stop_details(schedule, passage)
   if ui.is_pressed(:enter) {
-    app.form = Form.for_stop(schedule.timetable, app.procession, app.stop, is_new: false)
+    app.open(:form(Form.for_stop(schedule.timetable, app.procession, app.stop, is_new: false)))
   }
 
   if ui.is_pressed(:char('f')) { app.toggle_fixed() }
@@ -86,13 +84,13 @@ fn route_table(edit app: App) {
   if ui.is_pressed(:char('d')) { app.remove_stop() }
 }
 
-fn removal_dialog(edit app: App) {
+pub fn removal_dialog(edit app: App) {
   question = "Remove {app.processions()[app.procession].brotherhood.name} and its whole route?"
   ui.dialog("remove", "Remove a brotherhood", gap: 1, () => {
     ui.text(question)
     ui.label("y remove   Esc keep", style: styles.muted)
     if ui.is_pressed(:char('y')) { app.remove_procession() }
-    if ui.is_pressed(:escape) or ui.is_pressed(:char('n')) { app.is_confirming_removal = false }
+    if ui.is_pressed(:escape) or ui.is_pressed(:char('n')) { app.dismiss() }
   })
 }
 

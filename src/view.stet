@@ -52,7 +52,17 @@ pub fn show(edit app: App) {
   if ui.is_pressed(:char('r')) { app.redo() }
   if ui.is_pressed(:char('q')) { ui.quit() }
 
-  form_view.show(edit app)
+  dialog(edit app)
+}
+
+fn dialog(edit app: App) {
+  open = copy app.dialog else return
+  match take open {
+    :form(form) => form_view.show(edit app, form)
+    :removal => route_view.removal_dialog(edit app)
+    :offers(offers, selected) => conflicts_view.offers_dialog(edit app, offers, selected)
+    :plan(proposal) => conflicts_view.plan_dialog(edit app, proposal)
+  }
 }
 
 fn heading(app: App) {
