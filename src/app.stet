@@ -56,8 +56,6 @@ pub type App {
   pub readonly dialog: Dialog? = none,
   // Shown until the next key.
   pub notice: Notice? = none,
-  // Shown until a save succeeds.
-  pub save_failure: Text? = none,
   pub readonly undo_stack: List<Frozen<Version>> = [],
   redo_stack: List<Frozen<Version>> = [],
 }

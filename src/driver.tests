@@ -13,7 +13,7 @@ pub const left = "\x1b[D"
 pub const escape = "\x1b"  // This has to end a press, since before another key it means Alt.
 pub const erase = "\x15"   // Ctrl-U, which empties a field
 
-pub data Driver { app: App, session: ui.Session }
+pub data Driver { app: App, session: ui.Session, save_failure: Text? = none }
 
 pub fn Driver.new(take timetable: Timetable, size: (Int, Int) = (80, 24)) -> Driver {
   Driver { app: App.new(timetable), session: ui.Session.new(size) }
@@ -22,7 +22,9 @@ pub fn Driver.new(take timetable: Timetable, size: (Int, Int) = (80, 24)) -> Dri
 pub fn Driver.example() -> Driver { Driver.new(file_format.example()) }
 
 pub fn Driver.render(edit self) -> Frame {
-  @session.render((edit provider) => with ui.View = edit provider { view.show(edit @app) })
+  @session.render((edit provider) => with ui.View = edit provider {
+    view.show(edit @app, @save_failure)
+  })
 }
 
 // Returns the screen after these keys, with each run of spaces made one.

@@ -62,7 +62,7 @@ fn run_on_screen(path: Path, print_path: Path) -> ui.Ending {
   if received is some(signal) { Signals.exit_with_signal(signal) }
 
   desk.save(path)
-  if desk.app.save_failure is not none {
+  if desk.file.save_failure() is not none {
     Console.print(file_format.encode(desk.app.schedule.timetable))
     fail Failure { message: "the timetable couldn't be saved, so it's printed above" }
   }

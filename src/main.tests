@@ -174,6 +174,8 @@ test "of two copies that save at once, one is told, and can choose either versio
     }
 
     expect saved_title("day.json") == first.1 and not screen(first.0).contains("NOT SAVED")
+    expect screen(second.0)
+      .contains("NOT SAVED: someone else changed the file. Press L to load their version")
     press(second.0, "L", first.1)
     press(second.0, "u", second.1)
     expect becomes_true(1s, () => saved_title("day.json") == second.1)
@@ -546,6 +548,15 @@ test "p never overwrites the timetable, and says if it can't write" with scenari
   )
 
   with_example(() => press(open(arguments), keys, message))
+}
+
+test "p doesn't overwrite the timetable's own file even while that's damaged" with scenarios {
+  with_example(() => {
+    app = open("day.json --out day.json")
+    write_file("day.json", "half edited")
+    press(app, "4p", "Printing would overwrite the timetable.")
+    expect read_file("day.json") == "half edited"
+  })
 }
 
 test "p leaves another day's timetable as it was" with scenarios {

@@ -11,7 +11,7 @@ import ./styles
 import ./warnings
 
 // This runs again after every key or timer, so change the state only inside a handler.
-pub fn show(edit app: App) {
+pub fn show(edit app: App, save_failure: Str?) {
   ui.intercept_keys(_ => {
     app.notice = none
     false
@@ -40,6 +40,7 @@ pub fn show(edit app: App) {
     }
 
     if app.screen is :routes | :conflicts { warning_lines(app) }
+    if save_failure is some(reason) { ui.text("NOT SAVED: {reason}", style: styles.bad) }
     notice_line(app)
     key_line(keys + ["u undo", "r redo", "q quit"])
   })
@@ -120,7 +121,6 @@ fn warning_lines(app: App) {
 }
 
 fn notice_line(app: App) {
-  if app.save_failure is some(reason) { ui.text("NOT SAVED: {reason}", style: styles.bad) }
   match app.notice {
     some(:done(message)) => ui.text(message, style: styles.good)
     some(:refused(message)) => ui.text(message, style: styles.bad)

@@ -283,7 +283,7 @@ test "both warnings can be read in full at 80 by 24, and neither is on the itine
     in_pairs("El Silencio", corners(1205)),
     in_pairs("Hermandad de la Esperanza de Triana", "Cuna 01:00"),
   ]))
-  driver.app.save_failure = "someone else changed the file. Press L to load their version"
+  driver.save_failure = "someone else changed the file. Press L to load their version"
 
   screen = driver.press(each("1", "2")).lines().join(" ")
   expect screen.contains("{name}'s last street is slow, and everyone goes in at that speed.")
