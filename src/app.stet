@@ -8,6 +8,7 @@ import ./proposal { Proposal }
 import ./schedule { Schedule }
 import ./suggestions { Suggestion }
 import ./timetable { Timetable }
+import ./wording
 
 pub table Screen | key: Char | title: Str {
   routes         | '1'       | "Routes"
@@ -325,7 +326,7 @@ pub fn App.accept(edit self, offers: Offers, offer: Suggestion) {
   (@procession, @stop) = (offer.index, offer.way.first())
   @reroute(_ => offer.changed)
   proof suggestions.keeps_its_promise(before, @schedule, offers.conflict, offer)
-  @notice = :done("{offer.summary()}. Press u to undo.")
+  @notice = :done("{wording.summary(offer)}. Press u to undo.")
 }
 
 // Changes the selected procession's route, or says why it can't be changed.

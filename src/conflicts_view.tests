@@ -2,6 +2,7 @@ import ./builders {
   Pair, Sketch, a_long_search, fixed, heads, in_pairs, on_the_way_home, pair, sketched, stop,
   timetable_of, two_waits, waits, walking,
 }
+import ./departure
 import ./driver { Driver, down, erase, escape, left, right, up }
 import ./file_format
 import ./procession { Procession }

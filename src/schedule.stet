@@ -205,6 +205,8 @@ pub fn Schedule.name_of(self, passage: Passage) -> Str {
   @timetable.processions[passage.procession].brotherhood.name
 }
 
+pub fn Schedule.crossing_name(self, passage: Passage) -> Str { @crossings[passage.crossing].name }
+
 pub fn Schedule.conflicts_at(self, passage: Passage) -> List<Conflict> {
   claim result == involving(@conflicts, passage)
 

@@ -45,21 +45,6 @@ pub data Suggestion {
   wait_left: Int,       // added up over the conflicts that it was sought for
 }
 
-pub fn Suggestion.summary(self) -> Text {
-  action = if @landmark() is some(landmark) { "reaches {landmark}" } else { "leaves" }
-  "{@changed.brotherhood.name} {action} {@amount()}"
-}
-
-// Where the change starts, unless that's where the route does.
-pub fn Suggestion.landmark(self) -> Str? {
-  if @way.first() == 0 { none } else { @changed.stops[@way.first()].landmark }
-}
-
-pub fn Suggestion.amount(self) -> Text {
-  direction: Direction = if @minutes < 0 { :earlier } else { :later }
-  "{@minutes.abs()} min {direction.name}"
-}
-
 type Direction = earlier | later
 
 pub spec fn Suggestion.is_safe(self, processions: [Procession]) -> Bool {

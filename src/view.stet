@@ -6,6 +6,8 @@ import ./conflicts_view
 import ./crossings_view
 import ./form_view
 import ./itinerary_view
+import ./offers_view
+import ./plan_view
 import ./route_view
 import ./styles
 import ./warnings
@@ -61,8 +63,8 @@ fn dialog(edit app: App) {
   match take open {
     :form(form) => form_view.show(edit app, form)
     :removal => route_view.removal_dialog(edit app)
-    :offers(offers, selected) => conflicts_view.offers_dialog(edit app, offers, selected)
-    :plan(proposal) => conflicts_view.plan_dialog(edit app, proposal)
+    :offers(offers, selected) => offers_view.show(edit app, offers, selected)
+    :plan(proposal) => plan_view.show(edit app, proposal)
   }
 }
 
