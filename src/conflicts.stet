@@ -67,7 +67,7 @@ pub spec fn Passage.has_stop_of(self, other: Passage) -> Bool {
 
 // Whoever is kept waiting after was already kept waiting there before, by the same procession, for
 // at least as long.
-pub spec fn are_no_worse(before: [Conflict], after: [Conflict]) -> Bool {
+pub spec fn has_no_longer_wait(before: [Conflict], after: [Conflict]) -> Bool {
   every now in after {
     any was in before { now.has_stops_of(was) and now.wait() <= was.wait() }
   }

@@ -1,13 +1,9 @@
 // Changes when a procession leaves its church, without moving a fixed time.
 import ./clock { Time }
 import ./procession { Procession, is_safe_change, walking_time }
+import ./shift { Shift }
 
 part proofs/departure
-
-// A change counts as small up to this many minutes, either way.
-pub const max_minutes = 20
-
-pub type Shift = Int where -max_minutes <= it <= max_minutes
 
 // The number of stops before the first fixed one. Only these follow the departure.
 pub fn movable_stops(procession: Procession) -> Size {

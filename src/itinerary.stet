@@ -44,7 +44,7 @@ pub fn for_procession(schedule: Schedule, index: Size) -> Text {
   if route.is_empty() { return lines.join("\n") + "\nNo route has been entered.\n" }
 
   lines.append([route_table(schedule, route), ""])
-  lines.append(warnings(schedule, route))
+  lines.append(conflict_lines(schedule, route))
   lines.append([
     "",
     "Cross: the leading cross arrives. Tail: the last participant has left.",
@@ -77,7 +77,7 @@ fn route_table(schedule: Schedule, route: [Passage]) -> Text {
   unicode.format_table(rows, alignments).trim_end()
 }
 
-fn warnings(schedule: Schedule, route: [Passage]) -> List<Text> {
+fn conflict_lines(schedule: Schedule, route: [Passage]) -> List<Text> {
   var lines = List<Text>()
   for passage in route {
     for conflict in schedule.conflicts_at(passage) {

@@ -1,7 +1,7 @@
 // The changes that are offered for one conflict.
 import ./conflicts { Conflict }
-import ./departure { Shift }
 import ./schedule { Schedule }
+import ./shift { Shift }
 import ./suggestions { Aim, Search, Suggestion, Way, both_ways, cover, outcome }
 
 part proofs/offers

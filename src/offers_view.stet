@@ -1,9 +1,9 @@
 // The dialog with the changes that are offered for one conflict.
 import extra/term_ui as ui
 import ./app { App }
-import ./departure
 import ./offers { Offers }
 import ./schedule { Schedule }
+import ./shift
 import ./styles
 import ./suggestions { Suggestion }
 import ./wording
@@ -14,7 +14,7 @@ const max_times_shown = 10
 
 // Only some ways of spreading a change over a route are tried, so this can't say that none helps.
 const why_nothing: Text = """
-  None of the changes that were tried, of up to {departure.max_minutes} min anywhere on either route, shortens this wait without moving a fixed time, exceeding a pace or lengthening another wait.
+  None of the changes that were tried, of up to {shift.max_minutes} min anywhere on either route, shortens this wait without moving a fixed time, exceeding a pace or lengthening another wait.
 
   A change by hand may still help. Close this, and press w or b.
   """

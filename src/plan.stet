@@ -2,10 +2,10 @@
 //
 // It goes round the processions, and takes a change for each one's conflicts if there is any. Each
 // change cuts the waiting, so a round comes in which there's none to take, and that's the end.
-import ./conflicts { Conflict, are_no_worse }
-import ./departure { Shift }
+import ./conflicts { Conflict, has_no_longer_wait }
 import ./procession { Procession, is_safe_change }
 import ./schedule { Schedule }
+import ./shift { Shift }
 import ./suggestions { Aim, Search, Suggestion, Way, both_ways, cover, outcome }
 
 part proofs/plan
@@ -21,7 +21,7 @@ pub type Plan {
   searches: List<Search> = [],
 }
   claim is_small_retiming(@before, @after)
-  claim are_no_worse(@before.conflicts, @after.conflicts)
+  claim has_no_longer_wait(@before.conflicts, @after.conflicts)
   claim every index in @left_out {
     @after.timetable.processions.get(index) == @before.timetable.processions.get(index)
   }
@@ -107,7 +107,7 @@ pub fn Plan.advance(edit self, effort: Int) {
     }
 
     if @searches.is_empty() { @search(@turn) }
-    if suggestions.advance(edit @searches, edit left) { @choose(edit left) }
+    if suggestions.advance(edit @searches, edit left) { @take_step(edit left) }
   }
 }
 
@@ -121,7 +121,8 @@ fn Plan.search(edit self, index: Size) {
   @searches.append(both_ways(@after, conflicts, index, :plan(agreed)))
 }
 
-fn Plan.choose(edit self, edit effort: Int) {
+// Applies the best change that the searches found, once both parties to it have been searched.
+fn Plan.take_step(edit self, edit effort: Int) {
   proved require @turn < @after.routes.size and not @searches.is_empty()
   proved require every search in @searches { search.aim.beats_all(search.best) }
 

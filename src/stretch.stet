@@ -1,7 +1,7 @@
 // Moves a stretch of a route: one or more landmarks in a row, all by the same minutes.
 import ./clock { Time }
-import ./departure { Shift }
 import ./procession { Procession, Stop, is_safe_change, walking_time }
+import ./shift { Shift }
 
 // How much later a stop's time has become, which is negative if it's earlier.
 spec fn shift_at(before: Procession, after: Procession, at: Int) -> Int {

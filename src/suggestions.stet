@@ -1,8 +1,9 @@
 // Looks for small changes to a route's times that would ease conflicts, for offers and plans.
-import ./conflicts { Conflict, Passage, Span, are_no_worse, is_listed, waiting, waiting_time }
-import ./departure { Shift, max_minutes }
+import ./conflicts { Conflict, Passage, Span, has_no_longer_wait, is_listed, waiting, waiting_time }
+import ./departure
 import ./procession { Procession, is_safe_change }
 import ./schedule { Schedule, is_on, is_route_of, passages_of }
+import ./shift { Shift, max_minutes }
 import ./stretch
 import ./tail
 import ./timetable { landmark_key }
@@ -108,7 +109,7 @@ pub spec fn Suggestion.is_carried_out(
     and (every now in after.conflicts {
       not now.has_stops_of(conflict) or now.wait() == @wait_left
     })
-    and are_no_worse(before.conflicts, after.conflicts)
+    and has_no_longer_wait(before.conflicts, after.conflicts)
 }
 
 // The wait that this change would leave, or none if it's impossible, doesn't shorten the wait or
@@ -206,7 +207,7 @@ pub fn Aim.rank(self, change: Suggestion) -> (Int, Int, Bool, Int, Size) {
 
 // The conflicts whose waits this change would shorten.
 pub fn Aim.eased_by(self, change: Suggestion) -> List<Conflict> {
-  route = retimed(@schedule, change.index, change.changed)
+  route = retimed_route(@schedule, change.index, change.changed)
   @conflicts.filter(conflict => wait_with(route, conflict) < conflict.wait())
 }
 
@@ -269,7 +270,8 @@ pub fn both_ways(
 }
 
 // Goes on with the searches until they're done, which makes the result true, or until they've used
-// up `effort`, which counts the tails that they work out.
+// up `effort`. Each stretch that they consider costs as much as its route has stops, even one
+// that's barred before any tail is worked out.
 pub fn advance(edit searches: List<Search>, edit effort: Int) -> Bool {
   claim searches.size == old searches.size
   claim every i in 0..searches.size { identical(searches[i].aim, (old searches)[i].aim) }
@@ -301,7 +303,7 @@ fn Search.step(edit self, edit effort: Int) {
   minutes: Shift = if @aim.direction is :earlier { -@size } else { @size }
   for last in @first..stops {
     invariant if @best is some(change) { @aim.is_met_by(change) }
-    invariant is_no_worse(old @best, @best)
+    invariant best_only_improves(old @best, @best)
     invariant every way: Way {
       if way.first() == @first and way.last() < last { @aim.beats(@best, minutes, way) }
     }
@@ -350,7 +352,7 @@ fn must_wait_longer(ours: Passage, other: Passage, head: Int, soonest_tail: Int)
 fn Aim.try_change(self, minutes: Shift, way: Way, edit best: Suggestion?) {
   proved require @is_valid() and @signed(minutes) > 0
   claim identical(best, old best) or (best is some(change) and @is_met_by(change))
-  claim is_no_worse(old best, best) and @beats(best, minutes, way)
+  claim best_only_improves(old best, best) and @beats(best, minutes, way)
 
   new = @suggestion(minutes, way) else return
   if not (best is some(kept) and @rank(kept) <= @rank(new)) { best = new }
@@ -365,8 +367,8 @@ fn Aim.suggestion(self, minutes: Shift, way: Way) -> Suggestion? {
   changed = try way.apply(@schedule.timetable.processions[@index], minutes)
   if @purpose is :plan(agreed) and not is_near(agreed, changed) { return none }
 
-  route = retimed(@schedule, @index, changed)
-  proof moved_waits(@schedule, @index, changed, route)
+  route = retimed_route(@schedule, @index, changed)
+  proof retimed_waits_agree(@schedule, @index, changed, route)
   proof one_route_decides(@schedule, @index, changed, route)
   if lengthens_a_wait(@schedule, route) { return none }
 
@@ -383,16 +385,16 @@ fn Aim.suggestion(self, minutes: Shift, way: Way) -> Suggestion? {
   Suggestion { index: @index, minutes, way, changed, minutes_in_all, wait_left }
 }
 
-fn retimed(schedule: Schedule, index: Size, changed: Procession) -> List<Passage> {
+fn retimed_route(schedule: Schedule, index: Size, changed: Procession) -> List<Passage> {
   passages_of(index, changed, schedule.routes[index].map(passage => passage.crossing))
 }
 
 fn wait_with(route: [Passage], conflict: Conflict) -> Int {
-  moved(conflict.waiter, route).wait_for(moved(conflict.holder, route))
+  retimed_passage(conflict.waiter, route).wait_for(retimed_passage(conflict.holder, route))
 }
 
 // What becomes of a passage if one procession takes the times in `route`.
-fn moved(passage: Passage, route: [Passage]) -> Passage {
+fn retimed_passage(passage: Passage, route: [Passage]) -> Passage {
   if route.get(passage.stop) is some(new) and new.procession == passage.procession {
     new
   } else {
@@ -407,7 +409,7 @@ fn lengthens_a_wait(schedule: Schedule, route: [Passage]) -> Bool {
   route.any(new => {
     before = schedule.routes[new.procession][new.stop]
     schedule.crossings[new.crossing].passages.any(other => {
-      other_now = moved(other, route)
+      other_now = retimed_passage(other, route)
       other != before
         and (new.wait_for(other_now) > before.wait_for(other)
           or other_now.wait_for(new) > other.wait_for(before))

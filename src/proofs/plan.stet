@@ -47,7 +47,8 @@ proof fn step_keeps_the_rules(
   searches: [Search],
   change: Suggestion,
 ) {
-  require is_small_retiming(before, previous), are_no_worse(before.conflicts, previous.conflicts)
+  require is_small_retiming(before, previous),
+    has_no_longer_wait(before.conflicts, previous.conflicts)
   require any search in searches {
     is_for(search.aim, before, previous, turn) and search.best == change
   }
@@ -57,7 +58,7 @@ proof fn step_keeps_the_rules(
   require after.timetable.processions
     == previous.timetable.processions.with_item_at(change.index, change.changed)
 
-  claim is_small_retiming(before, after) and are_no_worse(before.conflicts, after.conflicts)
+  claim is_small_retiming(before, after) and has_no_longer_wait(before.conflicts, after.conflicts)
 
   prove change.is_safe(previous.timetable.processions)
   prove suggestions.is_harmless(previous, change.index, change.changed)

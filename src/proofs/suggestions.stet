@@ -10,12 +10,18 @@ spec fn is_retimed(schedule: Schedule, index: Int, changed: Procession, route: [
     }
 }
 
-proof fn moved_waits(schedule: Schedule, index: Int, changed: Procession, route: List<Passage>) {
+proof fn retimed_waits_agree(
+  schedule: Schedule,
+  index: Int,
+  changed: Procession,
+  route: List<Passage>,
+) {
   require is_retimed(schedule, index, changed, route)
   claim every a: Passage {
     every b: Passage {
       if is_on(schedule.routes, a) and is_on(schedule.routes, b) {
-        moved(a, route).wait_for(moved(b, route)) == wait_if(index, changed, a, b)
+        retimed_passage(a, route).wait_for(retimed_passage(b, route))
+          == wait_if(index, changed, a, b)
       }
     }
   }
@@ -28,8 +34,8 @@ spec fn is_worse_off(schedule: Schedule, route: List<Passage>, new: Passage) -> 
   crossing = schedule.crossings.get(new.crossing) else return false
   any other in crossing.passages {
     other != before
-      and (new.wait_for(moved(other, route)) > before.wait_for(other)
-        or moved(other, route).wait_for(new) > other.wait_for(before))
+      and (new.wait_for(retimed_passage(other, route)) > before.wait_for(other)
+        or retimed_passage(other, route).wait_for(new) > other.wait_for(before))
   }
 }
 
@@ -49,9 +55,9 @@ proof fn one_route_decides(
     prove every stop in 0..route.size {
       if is_harmless(schedule, index, changed) { not is_worse_off(schedule, route, route[stop]) }
     } by {
-      moved_waits(schedule, index, changed, route)
+      retimed_waits_agree(schedule, index, changed, route)
       prove is_on(schedule.routes, schedule.routes[index][stop])
-      prove moved(schedule.routes[index][stop], route) == route[stop]
+      prove retimed_passage(schedule.routes[index][stop], route) == route[stop]
     }
   } else {
     prove every a: Passage {
@@ -62,17 +68,17 @@ proof fn one_route_decides(
       }
     } by {
       if a.crossing == b.crossing and a.procession == index {
-        no_worse(schedule, index, changed, route, a, b)
+        neither_waits_longer(schedule, index, changed, route, a, b)
       }
 
       if a.crossing == b.crossing and b.procession == index {
-        no_worse(schedule, index, changed, route, b, a)
+        neither_waits_longer(schedule, index, changed, route, b, a)
       }
     }
   }
 }
 
-proof fn no_worse(
+proof fn neither_waits_longer(
   schedule: Schedule,
   index: Int,
   changed: Procession,
@@ -87,7 +93,7 @@ proof fn no_worse(
   claim wait_if(index, changed, ours, other) <= ours.wait_for(other)
   claim wait_if(index, changed, other, ours) <= other.wait_for(ours)
 
-  moved_waits(schedule, index, changed, route)
+  retimed_waits_agree(schedule, index, changed, route)
   prove schedule.crossings[ours.crossing].passages.has(other)
 }
 
@@ -98,7 +104,8 @@ spec fn Way.last(self) -> Size {
   }
 }
 
-spec fn is_no_worse(before: Suggestion?, after: Suggestion?) -> Bool {
+// A search's best change is never dropped, or replaced by a worse one.
+spec fn best_only_improves(before: Suggestion?, after: Suggestion?) -> Bool {
   was = before else return true
   after is some(now) and now.is_as_good_as(was.wait_left, was.minutes)
 }
@@ -242,7 +249,7 @@ proof fn was_there_before(
 
 pub proof fn does_no_harm(before: Schedule, after: Schedule, index: Int, changed: Procession) {
   require is_applied(before, after, index, changed), is_harmless(before, index, changed)
-  claim are_no_worse(before.conflicts, after.conflicts)
+  claim has_no_longer_wait(before.conflicts, after.conflicts)
 
   prove every now in after.conflicts {
     any was in before.conflicts { now.has_stops_of(was) and now.wait() <= was.wait() }
