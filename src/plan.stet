@@ -4,6 +4,7 @@
 // change cuts the waiting, so a round comes in which there's none to take, and that's the end.
 import ./conflicts { Conflict, has_no_longer_wait }
 import ./procession { Procession, is_safe_change }
+import ./retiming
 import ./schedule { Schedule }
 import ./shift { Shift }
 import ./suggestions { Aim, Search, Suggestion, Way, both_ways, cover, outcome }

@@ -1,12 +1,12 @@
 // Looks for small changes to a route's times that would ease conflicts, for offers and plans.
-import ./conflicts { Conflict, Passage, Span, has_no_longer_wait, is_listed, waiting, waiting_time }
+import ./conflicts { Conflict, Passage, has_no_longer_wait, is_listed, waiting }
 import ./departure
 import ./procession { Procession, is_safe_change }
-import ./schedule { Schedule, is_on, is_route_of, passages_of }
+import ./retiming { is_harmless, lengthens_a_wait, retimed_route, wait_if, wait_with }
+import ./schedule { Schedule }
 import ./shift { Shift, max_minutes }
 import ./stretch
 import ./tail
-import ./timetable { landmark_key }
 
 part proofs/suggestions
 
@@ -59,32 +59,6 @@ pub spec fn Suggestion.is_safe(self, processions: [Procession]) -> Bool {
       :departure(_) => departure.is_shift(before, @changed, @minutes, through: 0)
       :stretch(_, last) => stretch.is_move(before, @changed, @minutes, first, last)
     }
-}
-
-// How long `a` would wait for `b`, if the procession at `index` were replaced by `changed`.
-pub spec fn wait_if(index: Int, changed: Procession, a: Passage, b: Passage) -> Int {
-  if a.crossing != b.crossing { return 0 }
-  waiting_time(span_if(index, changed, a), span_if(index, changed, b))
-}
-
-spec fn span_if(index: Int, changed: Procession, passage: Passage) -> Span {
-  if passage.procession != index or passage.stop >= changed.stops.size { return passage.span() }
-  Span {
-    ..passage.span(),
-    head: changed.stops[passage.stop].head,
-    tail: tail.clearing_times(changed)[passage.stop],
-  }
-}
-
-// Nobody's wait for anyone would grow, even from nothing.
-pub spec fn is_harmless(schedule: Schedule, index: Int, changed: Procession) -> Bool {
-  every a: Passage {
-    every b: Passage {
-      if is_on(schedule.routes, a) and is_on(schedule.routes, b) and a != b {
-        wait_if(index, changed, a, b) <= a.wait_for(b)
-      }
-    }
-  }
 }
 
 // It would shorten this wait to just what it says, and lengthen no other.
@@ -368,8 +342,8 @@ fn Aim.suggestion(self, minutes: Shift, way: Way) -> Suggestion? {
   if @purpose is :plan(agreed) and not is_near(agreed, changed) { return none }
 
   route = retimed_route(@schedule, @index, changed)
-  proof retimed_waits_agree(@schedule, @index, changed, route)
-  proof one_route_decides(@schedule, @index, changed, route)
+  proof retiming.retimed_waits_agree(@schedule, @index, changed, route)
+  proof retiming.one_route_decides(@schedule, @index, changed, route)
   if lengthens_a_wait(@schedule, route) { return none }
 
   wait_left = @conflicts.sum(conflict => wait_with(route, conflict))
@@ -383,36 +357,4 @@ fn Aim.suggestion(self, minutes: Shift, way: Way) -> Suggestion? {
   before = @schedule.routes[@index]
   minutes_in_all = route.sum(passage => (passage.head - before[passage.stop].head).abs())
   Suggestion { index: @index, minutes, way, changed, minutes_in_all, wait_left }
-}
-
-fn retimed_route(schedule: Schedule, index: Size, changed: Procession) -> List<Passage> {
-  passages_of(index, changed, schedule.routes[index].map(passage => passage.crossing))
-}
-
-fn wait_with(route: [Passage], conflict: Conflict) -> Int {
-  retimed_passage(conflict.waiter, route).wait_for(retimed_passage(conflict.holder, route))
-}
-
-// What becomes of a passage if one procession takes the times in `route`.
-fn retimed_passage(passage: Passage, route: [Passage]) -> Passage {
-  if route.get(passage.stop) is some(new) and new.procession == passage.procession {
-    new
-  } else {
-    passage
-  }
-}
-
-// A wait that's new counts too, even if it was the other one that waited before.
-fn lengthens_a_wait(schedule: Schedule, route: [Passage]) -> Bool {
-  claim result == any new in route { is_worse_off(schedule, route, new) }
-
-  route.any(new => {
-    before = schedule.routes[new.procession][new.stop]
-    schedule.crossings[new.crossing].passages.any(other => {
-      other_now = retimed_passage(other, route)
-      other != before
-        and (new.wait_for(other_now) > before.wait_for(other)
-          or other_now.wait_for(new) > other.wait_for(before))
-    })
-  })
 }

@@ -61,7 +61,7 @@ proof fn step_keeps_the_rules(
   claim is_small_retiming(before, after) and has_no_longer_wait(before.conflicts, after.conflicts)
 
   prove change.is_safe(previous.timetable.processions)
-  prove suggestions.is_harmless(previous, change.index, change.changed)
+  prove retiming.is_harmless(previous, change.index, change.changed)
   prove is_within_limit(before.timetable.processions[change.index], change.changed)
   prove every search in searches {
     if is_for(search.aim, before, previous, turn) and search.best == change {
@@ -73,5 +73,5 @@ proof fn step_keeps_the_rules(
 
   prove any conflict in before.conflicts { conflict.involves(change.index) }
 
-  suggestions.does_no_harm(previous, after, change.index, change.changed)
+  retiming.does_no_harm(previous, after, change.index, change.changed)
 }
