@@ -1,8 +1,9 @@
 // The changes that are offered for one conflict.
 import ./conflicts { Conflict }
 import ./schedule { Schedule }
+import ./search { Aim, Search, both_ways, cover }
 import ./shift { Shift }
-import ./suggestions { Aim, Search, Suggestion, Way, both_ways, cover, outcome }
+import ./suggestions { Suggestion, Way, outcome }
 
 part proofs/offers
 
@@ -72,7 +73,7 @@ pub fn Offers.advance(edit self, effort: Int) {
   claim identical(@schedule, old @schedule) and @conflict == old @conflict
 
   var left = effort
-  if not suggestions.advance(edit @searches, edit left) { return }
+  if not search.advance(edit @searches, edit left) { return }
 
   var changes = @searches.filter_map(search => search.best)
   changes.sort_by(offer => (offer.wait_left, offer.minutes.abs()))

@@ -3,10 +3,10 @@ import ./model
 import ./procession { Procession }
 
 fn for_conflict(schedule: Schedule, conflict: Conflict, effort: Int = 1 << 40) -> List<Suggestion> {
-  var search = Offers.new(Frozen.of(schedule), conflict)
+  var sought = Offers.new(Frozen.of(schedule), conflict)
   loop {
-    search.advance(effort)
-    if search.changes is some(changes) { return changes }
+    sought.advance(effort)
+    if sought.changes is some(changes) { return changes }
   }
 }
 

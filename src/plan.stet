@@ -6,8 +6,9 @@ import ./conflicts { Conflict, has_no_longer_wait }
 import ./procession { Procession, is_safe_change }
 import ./retiming
 import ./schedule { Schedule }
+import ./search { Aim, Search, both_ways, cover, only_a_party_gains, sum_shows_every_gain }
 import ./shift { Shift }
-import ./suggestions { Aim, Search, Suggestion, Way, both_ways, cover, outcome }
+import ./suggestions { Suggestion, Way, outcome }
 
 part proofs/plan
 
@@ -108,7 +109,7 @@ pub fn Plan.advance(edit self, effort: Int) {
     }
 
     if @searches.is_empty() { @search(@turn) }
-    if suggestions.advance(edit @searches, edit left) { @take_step(edit left) }
+    if search.advance(edit @searches, edit left) { @take_step(edit left) }
   }
 }
 

@@ -32,9 +32,7 @@ proof fn nothing_found_settles(before: Schedule, after: Schedule, turn: Size, se
       }
     } by {
       prove search.aim.beats(none, minutes, way)
-      if way.apply(route, minutes) is some(changed) {
-        suggestions.sum_shows_every_gain(search.aim, changed)
-      }
+      if way.apply(route, minutes) is some(changed) { sum_shows_every_gain(search.aim, changed) }
     }
   }
 }
@@ -68,7 +66,7 @@ proof fn step_keeps_the_rules(
       any conflict in previous.conflicts { conflict.involves(change.index) }
     }
   } by {
-    suggestions.only_a_party_gains(search.aim, change.changed)
+    only_a_party_gains(search.aim, change.changed)
   }
 
   prove any conflict in before.conflicts { conflict.involves(change.index) }
