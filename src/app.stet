@@ -254,14 +254,6 @@ spec fn App.proposal(self) -> Proposal? {
   if @dialog is some(:plan(proposal)) { proposal } else { none }
 }
 
-pub fn App.is_working(self) -> Bool {
-  match @dialog {
-    some(:offers(offers, _)) => offers.changes is none
-    some(:plan(proposal)) => not proposal.plan.is_done()
-    some(:form(_) | :removal) | none => false
-  }
-}
-
 // Searches for a moment more.
 pub fn App.work(edit self, effort: Int = effort_at_a_time) {
   claim @schedule.timetable == old @schedule.timetable

@@ -63,10 +63,23 @@ pub fn two_waits() -> Timetable {
   ])
 }
 
+// La Cena waits 50 minutes for La Paz at Cuna, which is more than one plan can settle.
+pub fn a_long_wait() -> Timetable {
+  timetable_of([in_pairs("La Paz", "Cuna 23:40", 2400), in_pairs("La Cena", "Cuna 23:50", 2400)])
+}
+
+// A route for `in_pairs`, from Corner0 on. At 10 minutes apart, it has no time to spare.
+pub fn corners(count: Size, start: Str, minutes_apart: Int = 10) -> Text {
+  first = clock.from_label(start) else panic("{start} isn't a time")
+  List.filled_by(count, i => "Corner{i} {clock.label(first + minutes_apart * i)}").join(",")
+}
+
 // La Cena waits 10 minutes for La Paz at the end of a route that takes a while to search.
 pub fn a_long_search() -> Timetable {
-  route = List.filled_by(70, i => "Corner{i} {clock.label(600 + 15 * i)}").join(",")
-  timetable_of([in_pairs("La Paz", route), in_pairs("La Cena", "Corner69 03:20+1")])
+  timetable_of([
+    in_pairs("La Paz", corners(70, "10:00", minutes_apart: 15)),
+    in_pairs("La Cena", "Corner69 03:20+1"),
+  ])
 }
 
 // Leaves by a narrow door and goes 1,800 m along an avenue, where the tail hurries to catch up.

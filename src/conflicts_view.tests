@@ -1,9 +1,9 @@
 import ./builders {
-  Pair, Sketch, a_long_search, fixed, heads, in_pairs, on_the_way_home, pair, sketched, stop,
-  timetable_of, two_waits, waits, walking,
+  Pair, Sketch, a_long_search, a_long_wait, corners, fixed, heads, in_pairs, on_the_way_home, pair,
+  sketched, stop, timetable_of, two_waits, waits, walking,
 }
 import ./departure
-import ./driver { Driver, down, erase, escape, left, right, up }
+import ./driver { Driver, alt, down, erase, escape, left, right, up }
 import ./file_format
 import ./procession { Procession }
 import ./schedule { Schedule }
@@ -271,7 +271,7 @@ test "a long search says that it's working, and takes no key for an answer" {
   (key, result) = each(("\r", "La Cena leaves 10 min later: no wait"), ("s", "Conflicts 1 → 0"))
   expect driver.press("2" + key).contains("Working")
   expect driver.press("\ru1+").contains("Esc give up")
-  expect driver.press("\x1bx").contains("Esc give up")  // Alt-X
+  expect driver.press(alt("x")).contains("Esc give up")
   expect driver.wait().contains(result)
   expect driver.app.schedule.timetable == a_long_search()
 }
@@ -279,18 +279,18 @@ test "a long search says that it's working, and takes no key for an answer" {
 test "Esc gives up a long search" {
   var driver = Driver.new(a_long_search())
   expect driver.press("2" + each("\r", "s")).contains("Working")
-  expect not driver.press(escape).contains("Working") and not driver.app.is_working()
+  expect not driver.press(escape).contains("Working") and not driver.is_working()
   expect driver.press("u").contains("There's nothing to undo.")
 }
 
-table Action | keys: Str {
+table Action | keys: Text {
   later      | "1+"
   earlier    | "1-"
-  next_stop  | "1\x1b[B"
-  next_route | "1\x1b[C"
-  next_wait  | "2\x1b[B"
-  take_offer | "2\r\r\x1b"
-  take_plan  | "2s\r\x1b"
+  next_stop  | "1{down}"
+  next_route | "1{right}"
+  next_wait  | "2{down}"
+  take_offer | "2\r\r{escape}"
+  take_plan  | "2s\r{escape}"
 }
 
 type Actions = List<Action> where it.size <= 16
@@ -346,10 +346,7 @@ const plan_keys = "Enter apply ←→ choose x leave out or put back ↑↓ scro
 fn all_heads(driver: Driver) -> List<Text> { driver.app.processions().map(route => heads(route)) }
 
 test "a plan moves each time 20 minutes at most, and s again starts afresh" {
-  var driver = Driver.new(timetable_of([
-    in_pairs("La Paz", "Cuna 23:40", 2400),
-    in_pairs("La Cena", "Cuna 23:50", 2400),
-  ]))
+  var driver = Driver.new(a_long_wait())
   expect driver.press("2").contains("s\u{a0}plan")
   expect dialog_rows(driver.press("s")) == [
     "Conflicts 1 → 1, waiting 50 → 10 min",
@@ -412,13 +409,16 @@ test "s does nothing on the other screens" {
   expect driver.app.dialog is none
 }
 
-test "every time of a long plan can be scrolled to" {
-  // There's no time to spare, so a later start moves all 40 landmarks.
-  route = List.filled_by(40, i => "Corner{i} {clock.label(1200 + 10 * i)}").join(",")
-  var driver = Driver.new(timetable_of([
+// La Cena has to start 5 minutes later. It has no time to spare, so that moves all its landmarks.
+fn a_late_start(landmarks: Size) -> Timetable {
+  timetable_of([
     in_pairs("La Paz", "Corner0 19:35*", 1200),
-    in_pairs("La Cena", route),
-  ]))
+    in_pairs("La Cena", corners(landmarks, "20:00")),
+  ])
+}
+
+test "every time of a long plan can be scrolled to" {
+  var driver = Driver.new(a_late_start(landmarks: 40))
   _ = driver.press("2s")
   var seen = Set.of(dialog_rows(driver.wait()))
   for _ in 0..40 {
@@ -432,6 +432,26 @@ test "every time of a long plan can be scrolled to" {
   }
 }
 
+// The rows that a plan should have shown if it led from `before` to `after`, with no name chosen.
+fn rows_for(before: Schedule, after: Schedule, left_out: Set<Text> = Set()) -> List<Text> {
+  (was, now) = (waits(before).values(), waits(after).values())
+  var rows: List<Text> = [
+    "Conflicts {was.size} → {now.size}, waiting {was.sum()} → {now.sum()} min",
+  ]
+  for index, route in before.timetable.processions {
+    changed = after.timetable.processions[index]
+    name = route.brotherhood.name
+    if left_out.has(name) { rows.push("{name} left out") }
+    if changed != route { rows.push(name) }
+    for i, stop in route.stops {
+      if changed.stops[i] == stop { continue }
+      rows.push("{clock.label(stop.head)} → {clock.label(changed.stops[i].head)} {stop.landmark}")
+    }
+  }
+
+  rows + [plan_keys]
+}
+
 test "applying a plan does exactly what it showed" (a: Sketch, b: Sketch, c: Sketch) {
   var driver = Driver.new(sketched([a, b, c]), (80, 40))
   before = driver.app.schedule
@@ -440,25 +460,9 @@ test "applying a plan does exactly what it showed" (a: Sketch, b: Sketch, c: Ske
   if shown.is_empty() { return }
 
   _ = driver.press("\r")
-  after = driver.app.schedule
-  (was, now) = (waits(before).values(), waits(after).values())
-  var done: List<Text> = [
-    "Conflicts {was.size} → {now.size}, waiting {was.sum()} → {now.sum()} min",
-  ]
-  for index, route in before.timetable.processions {
-    changed = after.timetable.processions[index]
-    name = route.brotherhood.name
-    if changed != route {
-      done.push(if done.size == 1 { "[{name}]" } else { name })
-    }
-
-    for i, stop in route.stops {
-      if changed.stops[i] == stop { continue }
-      done.push("{clock.label(stop.head)} → {clock.label(changed.stops[i].head)} {stop.landmark}")
-    }
-  }
-
-  expect shown == done + [plan_keys]
+  var expected = rows_for(before, driver.app.schedule)
+  expected[1] = "[{expected[1]}]"
+  expect shown == expected
   _ = driver.press("u")
   expect driver.app.schedule.timetable == before.timetable
 }
@@ -497,11 +501,7 @@ test "↑ and ↓ scroll a plan without choosing, even past the chosen name" {
 }
 
 test "← or → scrolls back to the only brotherhood that a plan lists" {
-  route = List.filled_by(20, i => "Corner{i} {clock.label(1200 + 10 * i)}").join(",")
-  var driver = Driver.new(timetable_of([
-    in_pairs("La Paz", "Corner0 19:35*", 1200),
-    in_pairs("La Cena", route),
-  ]))
+  var driver = Driver.new(a_late_start(landmarks: 20))
   expect chosen_on(driver.press("2s" + down)) is none
   expect chosen_on(driver.press(each(left, right))) == "[La Cena]"
 }
@@ -575,10 +575,7 @@ test "being left out ends with the plan, and has no effect on offers" {
 }
 
 test "the others still move by no more than 20 minutes" {
-  var driver = Driver.new(timetable_of([
-    in_pairs("La Paz", "Cuna 23:40", 2400),
-    in_pairs("La Cena", "Cuna 23:50", 2400),
-  ]))
+  var driver = Driver.new(a_long_wait())
   expect driver.press("2sx").contains("Conflicts 1 → 1, waiting 50 → 30 min")
   _ = driver.press("\r")
   expect all_heads(driver) == ["23:40", "00:10+1"]
@@ -632,11 +629,11 @@ test "one that makes up for another is listed only while it moves or is left out
   expect driver.press(left + "x") == at_first
 }
 
-table PlanKey | keys: Str {
-  previous    | "\x1b[D"
-  next        | "\x1b[C"
+table PlanKey | keys: Text {
+  previous    | left
+  next        | right
   cross_out   | "x"
-  cross_next  | "\x1b[Cx"
+  cross_next  | "{right}x"
 }
 
 type PlanKeys = List<PlanKey> where it.size <= 8
@@ -673,26 +670,11 @@ test "whoever is left out keeps their times, and Enter does exactly what's shown
   expect driver.app.schedule.timetable == before.timetable and driver.app.undo_stack.is_empty()
 
   _ = driver.press("\r")
-  after = driver.app.schedule
-  (was, now) = (waits(before).values(), waits(after).values())
-  var done: List<Text> = [
-    "Conflicts {was.size} → {now.size}, waiting {was.sum()} → {now.sum()} min",
-  ]
+  expect shown == rows_for(before, driver.app.schedule, crossed_out)
   for index, route in before.timetable.processions {
-    changed = after.timetable.processions[index]
-    if crossed_out.has(route.brotherhood.name) {
-      expect changed == route
-      done.push("{route.brotherhood.name} left out")
-    }
-
-    if changed != route { done.push(route.brotherhood.name) }
-    for i, stop in route.stops {
-      if changed.stops[i] == stop { continue }
-      done.push("{clock.label(stop.head)} → {clock.label(changed.stops[i].head)} {stop.landmark}")
-    }
+    if crossed_out.has(route.brotherhood.name) { expect driver.app.processions()[index] == route }
   }
 
-  expect shown == done + [plan_keys]
   _ = driver.press("u")
   expect driver.app.schedule.timetable == before.timetable
 }

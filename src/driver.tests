@@ -10,8 +10,17 @@ pub const up = "\x1b[A"
 pub const down = "\x1b[B"
 pub const right = "\x1b[C"
 pub const left = "\x1b[D"
-pub const escape = "\x1b"  // This has to end a press, since before another key it means Alt.
-pub const erase = "\x15"   // Ctrl-U, which empties a field
+pub const escape = "\x1b"     // This has to end a press, since before another key it means Alt.
+pub const erase = "\x15"      // Ctrl-U, which empties a field
+pub const interrupt = "\x03"  // Ctrl-C
+pub const suspend = "\x1a"    // Ctrl-Z
+pub const backspace = "\x7f"
+pub const control_h = "\x08"  // what some terminals send for Backspace
+
+// A terminal sends Alt and a key as Esc followed at once by that key.
+pub fn alt(key: Str) -> Text { escape + key }
+
+pub fn pasted(text: Str) -> Text { "\x1b[200~{text}\x1b[201~" }
 
 pub data Driver { app: App, session: ui.Session, save_failure: Text? = none }
 
@@ -33,9 +42,17 @@ pub fn Driver.press(edit self, keys: Str) -> Text {
   @render().text().lines().map(line => line.words().list().join(" ")).join("\n")
 }
 
+pub fn Driver.is_working(self) -> Bool {
+  match @app.dialog {
+    some(:offers(offers, _)) => offers.changes is none
+    some(:plan(proposal)) => not proposal.plan.is_done()
+    some(:form(_) | :removal) | none => false
+  }
+}
+
 // Lets time pass until the search is done, and returns the screen.
 pub fn Driver.wait(edit self) -> Text {
-  while @app.is_working() {
+  while @is_working() {
     @session.advance(1ms)
     _ = @render()
   }

@@ -1,5 +1,5 @@
 import ./builders { heads, in_pairs, stop, timetable_of, walking }
-import ./driver { Driver, down, erase, escape, left }
+import ./driver { Driver, down, erase, escape, left, pasted }
 import ./file_format
 import ./form { Field, Form }
 import ./timetable { Timetable }
@@ -94,7 +94,7 @@ test "a landmark that's all punctuation isn't taken to be like every other" {
 
 test "a pasted landmark with an invisible character in it still has its conflicts" {
   var driver = with_a_church("23:40")
-  screen = driver.press("nLa Paz\r100\r40\ra\x1b[200~San Antonio\u{200b}\x1b[201~\r23:45\r2\r")
+  screen = driver.press("nLa Paz\r100\r40\ra{pasted("San Antonio\u{200b}")}\r23:45\r2\r")
   expect screen.contains("It waits 18 min for El Silencio.")
 }
 

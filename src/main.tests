@@ -6,8 +6,12 @@ import server/scenarios {
   CommandResult, HostProcess, becomes_true, main_host, read_file, read_file_bytes, write_file,
   remove_file, run_command, start_command,
 }
-import ./builders { Sketch, a_long_search, heads, in_pairs, sketched, timetable_of, two_waits }
-import ./driver { down, escape, left, right, up }
+import ./builders {
+  Sketch, a_long_search, a_long_wait, heads, in_pairs, sketched, timetable_of, two_waits,
+}
+import ./driver {
+  alt, backspace, control_h, down, erase, escape, interrupt, left, right, suspend, up,
+}
 
 const example_json: [u8] = embed "../examples/palm-sunday.json"
 
@@ -39,7 +43,7 @@ fn open(arguments: Str) -> HostProcess {
 }
 
 test "q is a success, and Ctrl-C isn't" with scenarios {
-  (key, exit_code) = each(("q", 0), ("\x03", 130))
+  (key, exit_code) = each(("q", 0), (interrupt, 130))
   with_example(() => {
     app = open("day.json")
     expect screen(app).contains("Palm Sunday")
@@ -82,7 +86,7 @@ test "a file that isn't a timetable is left alone" with scenarios {
 
 fn saved_title(path: Str) -> Text? { file_format.decode(try read_file(path)).title }
 
-fn retitle(app: HostProcess, title: Str) { press(app, "t\x15{title}\r", title) }
+fn retitle(app: HostProcess, title: Str) { press(app, "t{erase}{title}\r", title) }
 
 test "a change is saved by itself, so a kill doesn't lose it" with scenarios {
   path = each("day.json", "new.json")
@@ -96,7 +100,7 @@ test "a change is saved by itself, so a kill doesn't lose it" with scenarios {
 }
 
 test "a change in the last moment is saved, however the program is stopped" with scenarios {
-  stop = each("q", "\x03", "hangup", "term")
+  stop = each("q", interrupt, "hangup", "term")
   with_example(() => {
     app = open("day.json")
     retitle(app, "Holy Monday")
@@ -114,7 +118,7 @@ test "a crash or a failing disk during a save leaves the old timetable or the ne
   with_example(() => {
     app = open("day.json")
     exit_code = simulate(() => {
-      app.type_text("t\x15Holy Monday\rq")
+      app.type_text("t{erase}Holy Monday\rq")
       app.wait_for_exit(60s)
     })
 
@@ -131,7 +135,7 @@ test "a crash or a failing disk during a save leaves the old timetable or the ne
 test "looking at a file doesn't rewrite it" with scenarios {
   with_example(() => {
     app = open("day.json")
-    app.type_text("\x1b[Cq")
+    app.type_text("{right}q")
     expect app.wait_for_exit(5s) == 0 and read_file("day.json") == example_json.utf8()
   })
 }
@@ -164,7 +168,7 @@ test "work that can't be saved is printed at the end" with scenarios {
 test "of two copies that save at once, one is told, and can choose either version" with scenarios {
   with_example(() => {
     copies = [(open("day.json"), "Monday"), (open("day.json"), "Tuesday")]
-    for (app, title) in copies { app.type_text("t\x15{title}\r") }
+    for (app, title) in copies { app.type_text("t{erase}{title}\r") }
     expect becomes_true(5s, () => copies.any(((app, _)) => screen(app).contains("NOT SAVED")))
 
     (first, second) = if screen(copies[0].0).contains("NOT SAVED") {
@@ -198,7 +202,7 @@ test "L doesn't load the file from under an open dialog" with scenarios {
     press(app, dialog, shown)
     app.type_text("L")
     expect not becomes_true(1s, () => not screen(app).contains("Holy Monday"))
-    press(app, "\x1b", "Holy Monday")
+    press(app, escape, "Holy Monday")
     expect becomes_true(1s, () => not screen(app).contains(shown))
     press(app, "L", "Loaded the file")
   })
@@ -214,15 +218,12 @@ fn screen_after(app: HostProcess, keys: Str) -> Text {
 // The screen as one line, so that a message can be found wherever it wraps.
 fn unwrapped(screen: Str) -> Text { screen.words().list().join(" ") }
 
-// A terminal sends Alt and a key as Esc followed at once by that key.
-fn alt(key: Str) -> Text { escape + key }
-
 test "Alt keys don't close a form, free a cathedral time or delete a landmark" with scenarios {
   with_example(() => {
     app = open("new.json")
     expect screen_after(app, "x{left}{down.repeat(4)}\r").contains("Esc cancel")
     day = read_file("new.json") else panic("the example wasn't saved")
-    for key in ["f", "b", "d", "\x7f", "q"] {
+    for key in ["f", "b", "d", backspace, "q"] {
       expect screen_after(app, alt(key)).contains("Esc cancel") and read_file("new.json") == day
     }
 
@@ -242,7 +243,7 @@ test "Alt keys don't close a form, free a cathedral time or delete a landmark" w
 // Every key that prints in ASCII, a letter that isn't ASCII, and both spellings of Backspace.
 fn keys_with_alt() -> List<Text> {
   List.filled_by(95, i => "{Char(u8(32 + i))}").map(key => alt(key))
-    + [alt("ñ"), alt("\x7f"), alt("\x08")]
+    + [alt("ñ"), alt(backspace), alt(control_h)]
 }
 
 test "outside a form, no Alt key does anything, on any screen or in any dialog" with scenarios {
@@ -272,8 +273,9 @@ test "no key but Enter or Esc leaves a form, and none changes the timetable" wit
   arrows = [up, down, left, right].map(arrow => alt(arrow))
 
   // Ctrl-C quits and Ctrl-Z suspends. Ctrl-M is Enter, and Ctrl-[ is Esc.
-  plain =
-    List.filled_by(128, i => "{Char(u8(i))}").filter(key => not "\x03\x1a\r\x1b".contains(key))
+  plain = List
+    .filled_by(128, i => "{Char(u8(i))}")
+    .filter(key => not "{interrupt}{suspend}\r{escape}".contains(key))
   with_example(() => {
     app = open("day.json")
     press(app, form, "Esc cancel")
@@ -292,15 +294,12 @@ fn saved_heads(path: Str) -> Text {
 }
 
 test "a plan reaches the file only once it's agreed, and all at once" with scenarios {
-  day = file_format.encode(timetable_of([
-    in_pairs("La Paz", "Cuna 23:40", 2400),
-    in_pairs("La Cena", "Cuna 23:50", 2400),
-  ]))
+  day = file_format.encode(a_long_wait())
   with_example(() => {
     write_file("cuna.json", day)
     app = open("cuna.json")
     press(app, "2s", "Conflicts 1 → 1, waiting 50 → 10 min")
-    press(app, "\x1b", "Kept waiting")
+    press(app, escape, "Kept waiting")
     expect not becomes_true(1s, () => read_file("cuna.json") != day)
 
     for (keys, times) in [("s\r", "23:20 00:10+1"), ("u", "23:40 23:50"), ("r", "23:20 00:10+1")] {
@@ -316,8 +315,8 @@ test "being left out of a plan never reaches the file" with scenarios {
     write_file("two.json", day)
     app = open("two.json")
     for (keys, closing, shown) in [
-      ("2sx", "\x1b", "Conflicts 2 → 1"),
-      ("sx\x1b[Cx", "\r", "Conflicts 2 → 2"),
+      ("2sx", escape, "Conflicts 2 → 1"),
+      ("sx{right}x", "\r", "Conflicts 2 → 2"),
     ] {
       press(app, keys, shown)
       press(app, closing, "Kept waiting")

@@ -15,7 +15,7 @@ fn passing(
   ])
 }
 
-fn waits(processions: List<Procession>) -> List<Text> {
+fn who_waits(processions: List<Procession>) -> List<Text> {
   schedule = Schedule.new(timetable_of(processions))
   schedule.conflicts.map(
     conflict => "{schedule.name_of(conflict.waiter)} {schedule.describe(conflict, conflict.waiter)}"
@@ -24,24 +24,24 @@ fn waits(processions: List<Procession>) -> List<Text> {
 
 test "a crossing is occupied until the tail leaves it, even after midnight" {
   first = passing("La Paz", 1200, "Alfalfa", "23:45")
-  expect waits([first, passing("La Cena", 40, "Alfalfa", "00:14+1")])
+  expect who_waits([first, passing("La Cena", 40, "Alfalfa", "00:14+1")])
     == ["La Cena waits 1 min for La Paz"]
-  expect waits([first, passing("La Cena", 40, "Alfalfa", "00:15+1")]) == []
-  expect waits([first, passing("La Cena", 40, "Alfalfa", "23:44")]) == []
-  expect waits([first, passing("La Cena", 80, "Alfalfa", "23:44")])
+  expect who_waits([first, passing("La Cena", 40, "Alfalfa", "00:15+1")]) == []
+  expect who_waits([first, passing("La Cena", 40, "Alfalfa", "23:44")]) == []
+  expect who_waits([first, passing("La Cena", 80, "Alfalfa", "23:44")])
     == ["La Paz waits 1 min for La Cena"]
 }
 
 test "the same hour on another day, or at another landmark, is no conflict" {
   first = passing("La Paz", 1200, "Alfalfa", "12:00")
-  expect waits([first, passing("La Cena", 400, "Alfalfa", "12:00+1")]) == []
-  expect waits([first, passing("La Cena", 400, "Salvador", "12:00")]) == []
+  expect who_waits([first, passing("La Cena", 400, "Alfalfa", "12:00+1")]) == []
+  expect who_waits([first, passing("La Cena", 400, "Salvador", "12:00")]) == []
 }
 
 test "in a tie, the shorter procession goes first" {
   long = passing("La Paz", 1200, "Alfalfa", "20:00")
   short = passing("La Cena", 400, "Alfalfa", "20:00")
-  expect waits(each([long, short], [short, long])) == ["La Paz waits 10 min for La Cena"]
+  expect who_waits(each([long, short], [short, long])) == ["La Paz waits 10 min for La Cena"]
 }
 
 test "a long procession holds up each one that arrives, and not only the next" {
@@ -50,18 +50,18 @@ test "a long procession holds up each one that arrives, and not only the next" {
     passing("La Paz", 2400, "Alfalfa", "20:00"),
     passing("La Cena", 40, "Alfalfa", "20:10"),
   ]
-  expect waits(processions)
+  expect who_waits(processions)
     == ["La Cena waits 50 min for La Paz", "El Amor waits 20 min for La Paz"]
 }
 
 test "a landmark is the same however it's typed" {
   first = passing("La Paz", 400, "La Encarnación", "20:00")
   spelling = each("la encarnacion", " LA  ENCARNACIÓN ", "LaEncarnación", "La Encarnacio\u{301}n")
-  expect waits([first, passing("La Cena", 400, spelling, "20:05")]).size == 1
+  expect who_waits([first, passing("La Cena", 400, spelling, "20:05")]).size == 1
 }
 
-fn waits_at(ours: procession.Name, theirs: procession.Name) -> List<Text> {
-  waits([
+fn who_waits_at(ours: procession.Name, theirs: procession.Name) -> List<Text> {
+  who_waits([
     walking("La Paz", 800, [stop(ours, "21:00")], pace: 20, spacing: 150),
     walking("La Cena", 800, [stop(theirs, "21:10")], pace: 20, spacing: 150),
   ])
@@ -74,14 +74,14 @@ test "punctuation in a landmark doesn't hide a conflict" {
     ("Sta. Cruz", "Sta Cruz"),
     ("Cuna-Laraña", "Cuna Laraña"),
   )
-  expect waits_at(ours, theirs) == ["La Cena waits 20 min for La Paz"]
+  expect who_waits_at(ours, theirs) == ["La Cena waits 20 min for La Paz"]
 }
 
-expect waits_at("Alfonso XII", "Alfonso XIII") == []
-expect waits_at("Sta Cruz", "Santa Cruz") == []
+expect who_waits_at("Alfonso XII", "Alfonso XIII") == []
+expect who_waits_at("Sta Cruz", "Santa Cruz") == []
 
 fn is_one_crossing(ours: procession.Name, theirs: procession.Name) -> Bool {
-  not waits_at(ours, theirs).is_empty()
+  not who_waits_at(ours, theirs).is_empty()
 }
 
 fn is_in_category(char: Char, letter: Str) -> Bool {
@@ -112,12 +112,12 @@ test "a letter or a digit does make another landmark" {
 test "many landmarks don't make a false conflict" {
   (head, expected) = each(("19:50", ""), ("19:45", ""), ("19:40", "La Cena waits 5 min for La Paz"))
   second = walking("La Cena", 200, [stop("Salvador", head)], pace: 40, spacing: 150)
-  expect waits([along_an_avenue(streets: 20), second]).join(", ") == expected
+  expect who_waits([along_an_avenue(streets: 20), second]).join(", ") == expected
 }
 
 test "a route can loop into its own tail" {
   route = [stop("Feria", "20:00"), stop("Relator", "20:10", 200), stop("Feria", "20:20", 200)]
-  expect waits([walking("La Paz", 1200, route)]) == ["La Paz waits 10 min for its own tail"]
+  expect who_waits([walking("La Paz", 1200, route)]) == ["La Paz waits 10 min for its own tail"]
 }
 
 test "the conflicts are those that a watcher at each corner would see" (sketches: List<Sketch>) {

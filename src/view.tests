@@ -1,4 +1,4 @@
-import ./builders { Sketch, heads, in_pairs, sketched, timetable_of, walking }
+import ./builders { Sketch, corners, heads, in_pairs, sketched, timetable_of, walking }
 import ./driver { Driver, down, erase, escape, left, right, up }
 import ./clock
 import ./file_format
@@ -271,16 +271,12 @@ test "any slow last street is named for its route and the conflicts where it blo
   expect street_warning(driver.press("4")) is none
 }
 
-// A route with more landmarks than the screen has rows.
-fn corners(start: Int) -> Text {
-  List.filled_by(30, i => "Corner{i} {clock.label(start + 10 * i)}").join(",")
-}
-
 test "both warnings can be read in full at 80 by 24, and neither is on the itineraries" {
+  // The routes have more landmarks than the screen has rows.
   name = Name(each("La Paz", "Hermandad de Nuestro Padre Jesús del Gran Poder"))
   var driver = Driver.new(timetable_of([
-    in_pairs(name, "{corners(1200)}, Door 01:00+1 10", 2400),
-    in_pairs("El Silencio", corners(1205)),
+    in_pairs(name, "{corners(30, "20:00")}, Door 01:00+1 10", 2400),
+    in_pairs("El Silencio", corners(30, "20:05")),
     in_pairs("Hermandad de la Esperanza de Triana", "Cuna 01:00"),
   ]))
   driver.save_failure = "someone else changed the file. Press L to load their version"
