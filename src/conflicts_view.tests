@@ -157,7 +157,8 @@ fn eased_by_hand(before: Schedule) -> Set<Pair> {
   eased
 }
 
-test "if a change by hand would help, the dialog has an offer or allows for one" (
+// Each such change is a stretch from the church, so it is among those that the search tries.
+test "if moving a route's first few times by hand would help, something is offered" (
   a: Sketch,
   b: Sketch,
 ) {
@@ -166,9 +167,9 @@ test "if a change by hand would help, the dialog has an offer or allows for one"
   eased = eased_by_hand(schedule)
   for conflict in schedule.conflicts {
     dialog = driver.press("2\r")
-    if eased.has(pair(conflict)) {
-      expect dialog.contains("Enter apply") or dialog.contains("may still help")
-    }
+    has_offer = dialog.contains("Enter apply")
+    expect has_offer != dialog.contains("may still help")
+    if eased.has(pair(conflict)) { expect has_offer }
 
     _ = driver.press(escape)
     _ = driver.press(down)
