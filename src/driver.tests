@@ -59,3 +59,19 @@ pub fn Driver.wait(edit self) -> Text {
 
   @press("")
 }
+
+// The rows of the dialog that have anything on them.
+pub fn dialog_rows(screen: Str) -> List<Text> {
+  screen.lines()
+    .filter(line => line.starts_with("│"))
+    .map(line => line.replace("│", "").replace("┃", ""))
+    .filter_map(row => if row.is_blank() { none } else { copy row.trim() })
+}
+
+// The rows of the dialog that are offers, without its border or its scroll bar.
+pub fn offers_on(screen: Str) -> List<Text> {
+  screen.lines()
+    .filter(line => line.starts_with("│ "))
+    .filter(line => line.contains("min earlier:") or line.contains("min later:"))
+    .map(line => line.trim_prefix("│ ").trim_suffix(" │").trim_suffix(" ┃"))
+}

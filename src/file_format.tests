@@ -1,5 +1,6 @@
 import unicode
 import ./builders { Sketch, sketched, timetable_of, walking }
+import ./driver { Driver, right }
 import ./form { Form }
 
 fn refusal(find: Str, replacement: Str) -> Text {
@@ -69,3 +70,26 @@ test "a stop that does say is taken at its word, and saved so" (before: Name?, a
 }
 
 expect written("Catedral", `, "fixed": null`) fails Unreadable { .. }
+
+// A file that was written by hand. `fixed` is what each of its two stops ends with.
+fn at_the_cathedral(fixed: Str) -> Driver {
+  entries = [("La Paz", "21:00"), ("La Cena", "21:20")].map(((name, head)) => """
+    \{"name": "{name}", "participants": 800, "row_spacing_cm": 150, "metres_per_minute": 20,
+     "stops": [\{"landmark": "Catedral", "head": "{head}", "metres": 0, "abreast": 2{fixed}\}]\}
+    """)
+  Driver.new(decode(`{"processions": [` + entries.join(",") + "]\}"))
+}
+
+test "a cathedral time that a file doesn't mark is fixed, and no offer moves it" {
+  var driver = at_the_cathedral("")
+  expect driver.press("").contains("21:00*") and driver.press(right).contains("21:20*")
+  expect driver.press("2").contains("21:20 Catedral La Cena La Paz 10 min")
+  _ = driver.press("\r")
+  expect driver.app.dialog is some(:offers(offers, _)) and offers.changes is some([])
+}
+
+test "a cathedral time that a file says is free can be moved" {
+  var driver = at_the_cathedral(`, "fixed": false`)
+  expect not driver.press("").contains("*") and not driver.press(right).contains("*")
+  expect driver.press("2\r").contains("La Cena leaves 10 min later: no wait")
+}

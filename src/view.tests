@@ -1,6 +1,6 @@
 import ./builders { Sketch, corners, heads, in_pairs, sketched, timetable_of, walking }
-import ./driver { Driver, down, erase, escape, left, right, up }
 import ./clock
+import ./driver { Driver, down, erase, escape, left, right, up }
 import ./file_format
 import ./itinerary
 import ./procession { Name }
