@@ -1,6 +1,7 @@
 // Rules that have to hold whichever keys are pressed.
 import ./builders { Sketch, sketched }
 import ./driver { Driver, down, escape, right }
+import ./file_format
 
 test "no other key changes the timetable while offers or a plan are open" {
   var driver = Driver.example()
@@ -35,4 +36,32 @@ test "no run of +, -, offers and plans moves a fixed time" (
   var driver = Driver.new(timetable)
   for action in actions { _ = driver.press(action.keys) }
   expect fixed_times(driver.app.schedule.timetable) == fixed_times(timetable)
+}
+
+test "a wrong key after looking back with undo doesn't lose what was undone" {
+  var driver = Driver.new(Timetable.new())
+  _ = driver.press("nEl Silencio\r1200\r40\raSan Antonio\r23:40\r2\raCampana\r00:10\r450\r2\r")
+  entered = driver.app.schedule.timetable
+  _ = driver.press(each("uf", "u+", "uuux") + "uu")
+  expect driver.app.schedule.timetable == entered
+}
+
+test "whatever keys are pressed, undo leads back to the start and redo to the end" (
+  choices: List<u8>,
+) {
+  var driver = Driver.example()
+  _ = driver.render()
+  for choice in choices.first_items(40) {
+    events = driver.session.active_events().filter(event => event is not :key(:char('q'), _))
+    driver.session.send_event(events[choice % events.size])
+    _ = driver.render()
+  }
+
+  last = driver.app.schedule.timetable
+  steps = driver.app.undo_stack.size
+  _ = driver.press(escape)
+  _ = driver.press("u".repeat(steps))
+  expect driver.app.schedule.timetable == file_format.example()
+  _ = driver.press("r".repeat(steps))
+  expect driver.app.schedule.timetable == last
 }
